@@ -102,7 +102,7 @@ pub fn Board.after(self, turn: Turn) -> Board {
   }
 
   if not @is_free(turn.stone) { return self }
-  var stones = @stones
+  var stones = copy @stones
   stones[turn.stone] = stones[turn.stone].turned(turn.way)
   Board { stones }
 }

@@ -9,6 +9,13 @@ pub spec fn played(board: Board, route: [Turn]) -> Board {
 
 pub spec fn seals(board: Board, route: [Turn]) -> Bool { played(board, route).is_sealed() }
 
+// Unlike a plain list, this may be of any length at all.
+pub spec data Route { turns: List<Turn> }
+
+pub spec fn can_be_sealed(board: Board) -> Bool {
+  any route: Route { seals(board, route.turns) }
+}
+
 // The route seals the board, and no route with fewer turns does.
 pub spec fn is_shortest(board: Board, route: [Turn]) -> Bool {
   seals(board, route)
@@ -35,9 +42,7 @@ data Trail { board: Board, route: List<Turn> }
 // Returns none if nothing can seal the board.
 pub fn shortest_route(start: Board) -> List<Turn>? {
   claim if result is some(route) { is_shortest(start, route) }
-  claim if result is none {
-    every route: List<Turn> { not seals(start, route) }
-  }
+  claim (result is none) == not can_be_sealed(start)
 
   var seen = Set.of([start])
   var frontier: List<Trail> = [Trail { board: start, route: [] }]
@@ -60,13 +65,17 @@ pub fn shortest_route(start: Board) -> List<Turn>? {
       is_done(board, seen) or any trail in frontier { trail.board == board }
     }
 
-    if frontier.first_where(trail => trail.board.is_sealed()) is some(trail) { return trail.route }
+    if frontier.first_where(trail => trail.board.is_sealed()) is some(trail) {
+      prove seals(start, Route { turns: trail.route }.turns)
+      return trail.route
+    }
+
     frontier = advance(frontier, edit seen)
     spec depth += 1
   }
 
-  prove every route: List<Turn> { seen.has(played(start, route)) } by {
-    stays_within(start, route, seen)
+  prove every route: Route { seen.has(played(start, route.turns)) } by {
+    stays_within(start, route.turns, seen)
   }
 
   none

@@ -1,0 +1,31 @@
+import ./sketch
+
+// The second stone has to turn clockwise before the first can cover its tunnel.
+fn new_game() -> Game {
+  start = sketch.read("\no─ ╷") else panic("the stones collide")
+  Game(Town.of(start) else panic("it can be sealed"))
+}
+
+test "a refused turn names its blockers and isn't counted" {
+  var game = new_game()
+  expect game.turn(Turn { stone: 0, way: :clockwise }) == :blocked([1])
+  expect game == new_game()
+}
+
+test "a sealed town takes no more turns, until one is undone" {
+  var game = new_game()
+  expect game.turn(Turn { stone: 1, way: :clockwise }) == :turned
+  expect game.turn(Turn { stone: 0, way: :clockwise }) == :turned
+  expect game.turn(Turn { stone: 0, way: :clockwise }) == :already_sealed
+  expect game.hint() is none
+  expect game.undo() == Turn { stone: 0, way: :counterclockwise }
+  expect game.undo() == Turn { stone: 1, way: :counterclockwise }
+  expect game.undo() is none and game == new_game()
+}
+
+test "a hint starts from where the player is now" {
+  var game = new_game()
+  expect game.hint() == Hint { turn: Turn { stone: 1, way: :clockwise }, turns_left: 2 }
+  _ = game.turn(Turn { stone: 1, way: :counterclockwise })
+  expect game.hint()?.turns_left == 3
+}
