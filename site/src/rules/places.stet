@@ -1,0 +1,226 @@
+// The named towns, from the easiest to the hardest. sketch.stet says how to read their pictures.
+import ./sketch
+import ./town { Town }
+
+pub data Place { name: Text, saying: Text, town: Town }
+
+// The build works these out, so it fails if any of them can't be sealed.
+pub const named: List<Place> = [
+  place(
+    "Doorstep",
+    "A stone turns only while every neighbor faces it with a scoop.",
+    """
+      .....
+      o─.╷.
+      .....
+      """,
+  ),
+  place(
+    "Three Sisters",
+    "Find the one stone that is free, and work outward from it.",
+    """
+      .......
+      o┐.┐.┐.
+      ...o.o.
+      """,
+  ),
+  place(
+    "Goat's Rest",
+    "Sometimes a sealed tunnel has to be opened again.",
+    """
+      .....
+      .└o..
+      ...o.
+      o│.┴.
+      .....
+      """,
+  ),
+  place(
+    "Four Millers",
+    "Each miller waits on two others.",
+    """
+      ...o.
+      o─.╵.
+      .....
+      .┤.┤.
+      ...o.
+      """,
+  ),
+  place(
+    "Dovecote",
+    "The middle stone needs three scoops at once.",
+    """
+      .....o.
+      o│.┘.┴.
+      .......
+      ..o┤...
+      .......
+      """,
+  ),
+  place(
+    "Crossways",
+    "Every road in town goes through the middle.",
+    """
+      ...o...
+      ...─...
+      .....o.
+      .┬.╵.┤.
+      .o.....
+      ..o┤...
+      .......
+      """,
+  ),
+  place(
+    "Old Oven",
+    "The far ends are a long way from each other.",
+    """
+      .....o.
+      .╷.┐.┴.
+      ...o...
+      .─..o┤.
+      .o.....
+      """,
+  ),
+  place(
+    "Winepress",
+    "A stone with one scoop can free only one neighbor at a time.",
+    """
+      .....o.
+      o┬.╴.┴.
+      .......
+      .┬.│...
+      .o.o...
+      """,
+  ),
+  place(
+    "Barley Hollow",
+    "Two scoops in a line can free the stones on both sides.",
+    """
+      .....o.
+      o┤.┤.┤.
+      .......
+      o─.╶.╶o
+      .......
+      """,
+  ),
+  place(
+    "The Loom",
+    "Back and forth, like a shuttle.",
+    """
+      .....o.
+      o┤...─.
+      .......
+      .╶.┌.╵.
+      ...o...
+      o┤...├o
+      .......
+      """,
+  ),
+  place(
+    "Crooked Stair",
+    "Think about which door has to be shut last.",
+    """
+      .......
+      ...╷.─o
+      .o.....
+      .╵.┘.┤.
+      .....o.
+      .│.┤...
+      .o.o...
+      """,
+  ),
+  place(
+    "Sweetwater",
+    "The well-keeper does this every night, in the dark.",
+    """
+      .....o...
+      ..o┬.│...
+      .......o.
+      o─.┬.┌.┤.
+      .........
+      ..o╴.╴...
+      .........
+      """,
+  ),
+  place(
+    "Long Gallery",
+    "What you do at one end is felt at the other.",
+    """
+      .o.....o.
+      .┴.┌.└.│.
+      .........
+      .├.┌.└.╷.
+      .o.o...o.
+      """,
+  ),
+  place(
+    "Nine Monks",
+    "No monk takes two steps in a row.",
+    """
+      .o.o.o.
+      o╵.┘.┤.
+      .......
+      .└.╵.┬o
+      .......
+      .╵.┘.─o
+      .......
+      """,
+  ),
+  place(
+    "Candle Gate",
+    "Ten stones, and not one of them idle.",
+    """
+      .o.o.o.o.
+      .├.│.┘.┤.
+      .........
+      .┌.╶.┘.┐.
+      .........
+      .─.....─.
+      .o.....o.
+      """,
+  ),
+  place(
+    "Salt Eye",
+    "The miners built it to keep out an army.",
+    """
+      .....o.....
+      ..o─.│.─o..
+      ...........
+      o─.┘.┘.┴.─o
+      ...........
+      ..o┴.└.╵...
+      .......o...
+      """,
+  ),
+  place(
+    "Ox Horns",
+    "Two horns, and a thick skull between them.",
+    """
+      ...o...o.o.
+      o─.╵...├.│.
+      ...........
+      .├.├.┌.┌.╶o
+      .o.........
+      ..o│.╴.╴...
+      ...........
+      """,
+  ),
+  place(
+    "Deep Well",
+    "The oldest town of all. Take your time.",
+    """
+      .o...o...
+      .├.┌.┌.│o
+      .........
+      o┐.┐.┐.┬o
+      .........
+      o─.╶.╶.│.
+      .......o.
+      """,
+  ),
+]
+
+fn place(name: Str, saying: Str, picture: Str) -> Place {
+  start = sketch.read(picture) else panic("the stones of {name} collide")
+  Place { name, saying, town: Town.of(start) else panic("{name} can't be sealed") }
+}

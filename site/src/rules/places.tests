@@ -1,0 +1,47 @@
+import ./board { Board, Turn }
+import ./solver
+
+// These were worked out by a separate program, which searched backward from the sealed positions.
+expect named.map(place => place.town.fewest_turns())
+  == [2, 4, 6, 8, 9, 11, 11, 13, 17, 19, 19, 23, 26, 29, 31, 40, 42, 50]
+
+test "every stone of every town has a part to play" {
+  for place in named {
+    for stone in 0..place.town.start.stones.size {
+      expect place.town.solution.any(turn => turn.stone == stone)
+    }
+  }
+}
+
+fn reopens(before: Board, after: Board) -> Bool {
+  for i, stone in after.stones {
+    was = before.stones[i].scoops
+    if stone.tunnels.list().any(side => stone.scoops.has(side) and not was.has(side)) {
+      return true
+    }
+  }
+
+  false
+}
+
+fn can_be_sealed_without_reopening(start: Board) -> Bool {
+  var seen = Set.of([start])
+  var waiting: List<Board> = [start]
+  while waiting.pop() is some(board) {
+    if board.is_sealed() { return true }
+    for turn in solver.free_turns(board) {
+      next = board.after(turn)
+      if reopens(board, next) or seen.has(next) { continue }
+      seen.add(next)
+      waiting.push(next)
+    }
+  }
+
+  false
+}
+
+test "from the third town on, a sealed tunnel has to be opened again" {
+  for i, place in named {
+    expect can_be_sealed_without_reopening(place.town.start) == (i < 2)
+  }
+}
