@@ -8,3 +8,4 @@
 }
 
 body { background: #241719 }
+main { height: 100dvh; overflow: clip }

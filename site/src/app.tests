@@ -13,3 +13,11 @@ test "a free stone turns either way, and a blocked one stays" {
   expect tab.attribute(css(".millstone:nth-of-type(2) .face"), "d")
     == shapes.outline(Sides.of([:east]))
 }
+
+test "the wind blows down a tunnel until solid rock covers it" {
+  tab = open_tab("/")
+  expect tab.count(css(".mouth.open")) == 1 and tab.count(css(".layer-chill .open")) == 1
+  tab.press_in("Stone B", "right")
+  tab.press_in("Stone A", "right")
+  expect tab.count(css(".mouth")) == 1 and tab.count(css(".open")) == 0
+}

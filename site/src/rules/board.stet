@@ -44,6 +44,8 @@ fn collide(a: Stone, b: Stone) -> Bool {
 
 pub fn Stone.turned(self, way: Way) -> Stone { Stone { ..self, scoops: @scoops.turned(way) } }
 
+pub fn Stone.open_tunnels(self) -> List<Side> { @tunnels.list().filter(side => @scoops.has(side)) }
+
 pub fn Turn.reversed(self) -> Turn { Turn { ..self, way: @way.reversed() } }
 
 // Returns none if two of the stones would take up the same space.

@@ -1,15 +1,24 @@
 // The town in cross section.
 import ../play
 import ./handle { Handle }
+import ./layout { Layout }
 import ./millstone { Millstone, Socket, StonePaints }
+import ./tunnels { Mouths, Tunnels }
 
 pub view Scene() {
-  stones = play.game.board.stones
+  live start = play.game.town.start
+  live plan = Layout.of(@start)
 
-  <svg class="scene" viewBox="-100 -100 280 200" role="group" aria-label="The stone doors">
+  board = play.game.board
+
+  <svg class="scene" viewBox={@plan.view_box()} role="group" aria-label="The stone doors">
     <defs><StonePaints/></defs>
-    for index, stone in stones key index { <Socket stone={stone}/> }
-    for index, stone in stones key index { <Millstone index={index} stone={stone}/> }
-    for index, stone in stones key index { <Handle index={index} stone={stone}/> }
+    <Tunnels tunnels={@plan.tunnels} board={board}/>
+    for index, stone in board.stones key index { <Socket stone={stone}/> }
+    <Mouths tunnels={@plan.tunnels} board={board}/>
+    <g>
+      for index, stone in board.stones key index { <Millstone index={index} stone={stone}/> }
+    </g>
+    for index, stone in board.stones key index { <Handle index={index} stone={stone}/> }
   </svg>
 }

@@ -21,6 +21,12 @@ pub data Point { x: F64, y: F64 }
 
 pub fn Point.svg(self) -> Text { "{@x.to_fixed(2)} {@y.to_fixed(2)}" }
 
+pub fn Point.plus(self, other: Point) -> Point { Point { x: @x + other.x, y: @y + other.y } }
+
+pub fn Point.halfway_to(self, other: Point) -> Point {
+  Point { x: (@x + other.x) / 2.0, y: (@y + other.y) / 2.0 }
+}
+
 pub fn degrees(radians: F64) -> F64 { radians * 180.0 / pi }
 
 // The point at this distance from the origin, at an angle measured clockwise from straight up.

@@ -1,0 +1,28 @@
+import ../rules/places
+import ../rules/sketch
+
+test "a tunnel under the stones goes round them to the surface" {
+  layout = Layout.of(sketch.read("\n.─.╴\n.o") else panic("the stones collide"))
+  [tunnel] = layout.tunnels else panic("there's one tunnel")
+  expect tunnel.stone == 0 and tunnel.side == :south
+  squares = tunnel.course.map(point => ((point.x / 80.0).round(), (point.y / 80.0).round()))
+  expect squares[1..5] == [(0.0, 1.0), (-1.0, 1.0), (-1.0, 0.0), (-1.0, -1.0)]
+  expect tunnel.course.last()?.y == ground_level
+}
+
+test "in every town, each tunnel climbs from its own stone to the surface and meets no other stone" {
+  board = places.named[each(0..places.named.size)].town.start
+  layout = Layout.of(board)
+  expect layout.tunnels.size == board.stones.sum(stone => stone.tunnels.list().size)
+  for tunnel in layout.tunnels {
+    for i in 1..tunnel.course.size {
+      (from, to) = (tunnel.course[i - 1], tunnel.course[i])
+      expect (to.x - from.x).hypot(to.y - from.y) < 100.0
+      expect to.y < layout.rooms_top and (to.x - layout.middle).abs() < layout.width / 2.0
+      for stone in board.stones {
+        axle = shapes.center(stone.cell)
+        expect (to.x - axle.x).hypot(to.y - axle.y) >= shapes.spacing
+      }
+    }
+  }
+}
