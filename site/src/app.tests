@@ -21,3 +21,12 @@ test "the wind blows down a tunnel until solid rock covers it" {
   tab.press_in("Stone A", "right")
   expect tab.count(css(".mouth")) == 1 and tab.count(css(".open")) == 0
 }
+
+test "the lamps come on when the last tunnel is covered" {
+  tab = open_tab("/")
+  tab.press_in("Stone B", "right")
+  expect tab.attribute(css(".rooms"), "aria-label") == "The lamps are out"
+  expect tab.count(css(".rooms.lit")) == 0
+  tab.press_in("Stone A", "right")
+  expect tab.attribute(css(".rooms.lit"), "aria-label") == "The lamps are lit"
+}

@@ -106,6 +106,8 @@ fn outward(position: Int, last: Int) -> F64 {
   if position < 0 { -1.0 } else if position > last { 1.0 } else { 0.0 }
 }
 
+pub fn Tunnel.entrance(self) -> Point { @course[@course.size - 1] }
+
 // The course as an SVG path, with its corners rounded off.
 pub fn Tunnel.path(self) -> Text {
   var path = "M {@course[0].svg()}"

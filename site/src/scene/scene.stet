@@ -1,8 +1,10 @@
 // The town in cross section.
 import ../play
 import ./handle { Handle }
+import ./landscape { Rock, Sky }
 import ./layout { Layout }
 import ./millstone { Millstone, Socket, StonePaints }
+import ./rooms { Rooms }
 import ./tunnels { Mouths, Tunnels }
 
 pub view Scene() {
@@ -13,6 +15,13 @@ pub view Scene() {
 
   <svg class="scene" viewBox={@plan.view_box()} role="group" aria-label="The stone doors">
     <defs><StonePaints/></defs>
+    <g transform="translate({@plan.middle} {layout.ground_level})">
+      <Sky is_night={board.is_sealed()}/>
+      <Rock/>
+    </g>
+    <g transform="translate({@plan.middle} {@plan.rooms_top})">
+      <Rooms is_lit={board.is_sealed()}/>
+    </g>
     <Tunnels tunnels={@plan.tunnels} board={board}/>
     for index, stone in board.stones key index { <Socket stone={stone}/> }
     <Mouths tunnels={@plan.tunnels} board={board}/>

@@ -1,10 +1,10 @@
 // The tunnels, and the night wind that blows down the open ones.
 import ../rules/board { Board }
 import ./layout { Tunnel }
-import ./shapes
+import ./shapes { Point }
 
 // Each layer is drawn for all the tunnels before the next, so that they join without a seam.
-type Layer = rubble | wall | hollow | chill | steps | gust | breeze | snow
+type Layer = rubble | wall | hollow | steps | chill | shine | gust | breeze | snow
 
 fn is_open(tunnel: Tunnel, board: Board) -> Bool {
   board.stones.get(tunnel.stone)?.open_tunnels().has(tunnel.side) == true
@@ -18,6 +18,11 @@ pub view Tunnels(tunnels: [Tunnel], board: Board) {
           <path class.open={is_open(tunnel, board)} d={tunnel.path()}/>
         }
       </g>
+    }
+    for tunnel in tunnels {
+      is_windy =
+        tunnels.any(other => other.entrance() == tunnel.entrance() and is_open(other, board))
+      <Entrance at={tunnel.entrance()} is_windy={is_windy}/>
     }
   </g>
 }
@@ -35,7 +40,10 @@ pub view Mouths(tunnels: [Tunnel], board: Board) {
       class.open={is_open(tunnel, board)}
       transform="translate({shapes.center(stone.cell).svg()}) rotate({shapes.bearing(tunnel.side)})"
     >
-      <path class="threshold" d="M -13 -51 H 13 V -44 H -13 Z"/>
+      <path
+        class="threshold"
+        d="M -33 -41 A 53 53 0 0 1 -13 -52 V -55 H 13 V -52 A 53 53 0 0 1 33 -41 Q 0 -8 -33 -41 Z"
+      />
       <path
         class="doorway"
         d="M -18 -46 A 49.4 49.4 0 0 1 18 -46 C 18 -25 -18 -25 -18 -46 Z"
@@ -45,4 +53,12 @@ pub view Mouths(tunnels: [Tunnel], board: Board) {
       <rect class="jamb" x="13" y="-62" width="9" height="12" rx="2.5"/>
     </g>
   }
+}
+
+// The arch where a tunnel comes out on the surface.
+view Entrance(at: Point, is_windy: Bool) {
+  <g transform="translate({at.svg()})">
+    <path class="mound" d="M -34 6 Q -24 0 -20 -10 A 22 22 0 0 1 20 -10 Q 24 0 34 6 Z"/>
+    <path class="gateway" class.open={is_windy} d="M -13 7 V -4 A 13 13 0 0 1 13 -4 V 7 Z"/>
+  </g>
 }
