@@ -30,3 +30,39 @@ test "the lamps come on when the last tunnel is covered" {
   tab.press_in("Stone A", "right")
   expect tab.attribute(css(".rooms.lit"), "aria-label") == "The lamps are lit"
 }
+
+test "a refused turn marks its blocker until a stone turns, and isn't counted" {
+  tab = open_tab("/")
+  tab.press_in("Stone A", "right")
+  expect tab.texts(css(".message")) == ["Stone A won't turn. B has solid rock in its way."]
+  expect tab.attribute(css(".blocker"), "transform") == "translate(80.00 0.00)"
+  expect tab.texts(css("dd")) == ["1 of 1", "0", "2"]
+  tab.press_in("Stone B", "right")
+  expect tab.count(css(".blocker")) == 0 and tab.texts(css("dd")) == ["1 of 1", "1", "2"]
+}
+
+test "a hint is for the position on the screen, and goes when that changes" {
+  tab = open_tab("/")
+  tab.press_in("Stone B", "right")
+  tab.press_in("Stone B", "right")
+  tab.click("Hint")
+  expect tab.texts(css(".message"))
+    == ["Turn B counterclockwise. The shortest way from here takes 2 turns."]
+  expect tab.attribute(css(".hint"), "transform") == "translate(80.00 0.00)"
+  expect tab.count(css(".hint .counterclockwise")) == 1
+  tab.click("Undo")
+  expect tab.count(css(".hint")) == 0
+  tab.click("Hint")
+  expect tab.texts(css(".message"))
+    == ["Turn A clockwise. The shortest way from here takes 1 turn."]
+}
+
+test "Restart goes back to the first position" {
+  tab = open_tab("/")
+  expect tab.is_disabled("Undo") and tab.is_disabled("Restart")
+  tab.press_in("Stone B", "right")
+  tab.press_in("Stone A", "right")
+  expect tab.texts(css("dd")) == ["0 of 1", "2", "2"]
+  tab.click("Restart")
+  expect tab.texts(css("dd")) == ["1 of 1", "0", "2"] and tab.count(css(".rooms.lit")) == 0
+}

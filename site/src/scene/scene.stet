@@ -3,6 +3,7 @@ import ../play
 import ./handle { Handle }
 import ./landscape { Rock, Sky }
 import ./layout { Layout }
+import ./marks { Marks }
 import ./millstone { Millstone, Socket, StonePaints }
 import ./rooms { Rooms }
 import ./tunnels { Mouths, Tunnels }
@@ -28,6 +29,7 @@ pub view Scene() {
     <g>
       for index, stone in board.stones key index { <Millstone index={index} stone={stone}/> }
     </g>
+    if play.remark is some(remark) { <Marks remark={remark} board={board}/> }
     for index, stone in board.stones key index { <Handle index={index} stone={stone}/> }
   </svg>
 }

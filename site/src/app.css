@@ -1,0 +1,31 @@
+/* In a wide window the panel floats on the left, and the header lies over the sky. */
+main {
+  display: grid;
+  grid-template: minmax(0, 1fr) / min(22.5rem, 42vw) minmax(0, 1fr);
+  height: 100dvh;
+  overflow: clip;
+}
+
+header {
+  z-index: 1;
+  grid-area: 1 / 1 / 2 / -1;
+  align-self: start;
+  display: flex;
+  align-items: center;
+  gap: 0.4rem;
+  padding: 0.9rem 1.5rem;
+  pointer-events: none;
+}
+
+h1 { margin: 0 auto 0 0; font-size: 1.6rem; color: #fff3da; text-shadow: 0 1px 10px #1a1030 }
+.stage { grid-area: 1 / 2 }
+.dock { z-index: 1; grid-area: 1 / 1; align-self: center; padding-left: 1.5rem }
+
+/* In a tall one, the panel goes along the bottom. */
+@media (max-aspect-ratio: 1/1) {
+  main { grid-template: auto minmax(0, 1fr) auto / minmax(0, 1fr) }
+  header { padding: 0.6rem 0.75rem 0 1rem }
+  h1 { font-size: 1.15rem }
+  .stage { grid-area: 2 / 1 }
+  .dock { grid-area: 3 / 1; padding: 0 }
+}

@@ -1,0 +1,29 @@
+.panel {
+  display: grid;
+  gap: 1rem;
+  padding: 1.25rem;
+  border: 1px solid #ffffff1c;
+  border-radius: 16px;
+  background: #1e1317eb;
+  box-shadow: 0 12px 40px #0006;
+}
+
+h2 { margin: 0; font: 700 1.8rem/1.1 var(--font-heading); color: var(--parchment) }
+.tally { display: flex; justify-content: space-between; gap: 1rem; margin: 0 }
+.tally dt { font-size: 0.75rem; color: var(--faded) }
+.tally dd { margin: 0; font: 600 1.4rem/1.3 var(--font-heading); font-variant-numeric: lining-nums }
+.windy dd { color: #8fd3ff }
+
+/* It has room for its longest sentence, so that the buttons stay put. */
+.message { min-height: 3lh; margin: 0; color: var(--parchment) }
+.refusal { color: #ff9d92 }
+.advice { color: #8af0b8 }
+.buttons { display: flex; gap: 0.5rem }
+.buttons button { flex: 1; min-height: 2.75rem; padding-inline: 0.5rem }
+
+@media (max-aspect-ratio: 1/1) {
+  .panel { gap: 0.6rem; padding: 0.9rem 1rem; border-width: 1px 0 0; border-radius: 16px 16px 0 0 }
+  h2 { font-size: 1.35rem }
+  .tally dd { font-size: 1.15rem }
+  .message { min-height: 2lh; font-size: 0.9rem }
+}
