@@ -7,7 +7,7 @@ import ./rules/places
 pub type Remark = refused(stone: Int, blockers: List<Int>) | hinted(Hint)
 
 pub var place = places.named[0]
-pub var game = Game(places.named[0].town)
+pub var game = Game(places.named[0].town())
 pub var remark: Remark? = none
 
 pub live is_sealed = @game.board.is_sealed()

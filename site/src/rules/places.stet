@@ -1,10 +1,10 @@
 // The named towns, from the easiest to the hardest. sketch.stet says how to read their pictures.
+import ./board { Board }
 import ./sketch
 import ./town { Town }
 
-pub data Place { name: Text, saying: Text, town: Town }
+pub data Place { name: Text, saying: Text, start: Board }
 
-// The build works these out, so it fails if any of them can't be sealed.
 pub const named: List<Place> = [
   place(
     "Doorstep",
@@ -221,6 +221,12 @@ pub const named: List<Place> = [
 ]
 
 fn place(name: Str, saying: Str, picture: Str) -> Place {
-  start = sketch.read(picture) else panic("the stones of {name} collide")
-  Place { name, saying, town: Town.of(start) else panic("{name} can't be sealed") }
+  Place { name, saying, start: sketch.read(picture) else panic("the stones of {name} collide") }
 }
+
+pub fn Place.town(self) -> Town { Town.of(@start) else panic("{@name} can't be sealed") }
+
+// The build solves every town, so none that can't be sealed gets past the prover.
+const can_all_be_sealed: Bool = named.all(place => Town.of(place.start) is not none)
+
+pub proof fn every_named_town_can_be_sealed() { claim can_all_be_sealed }

@@ -2,13 +2,13 @@ import ./board { Board, Turn }
 import ./solver
 
 // These were worked out by a separate program, which searched backward from the sealed positions.
-expect named.map(place => place.town.fewest_turns())
+expect named.map(place => place.town().fewest_turns())
   == [2, 4, 6, 8, 9, 11, 11, 13, 17, 19, 19, 23, 26, 29, 31, 40, 42, 50]
 
 test "every stone of every town has a part to play" {
   for place in named {
-    for stone in 0..place.town.start.stones.size {
-      expect place.town.solution.any(turn => turn.stone == stone)
+    for stone in 0..place.start.stones.size {
+      expect place.town().solution.any(turn => turn.stone == stone)
     }
   }
 }
@@ -42,6 +42,6 @@ fn can_be_sealed_without_reopening(start: Board) -> Bool {
 
 test "from the third town on, a sealed tunnel has to be opened again" {
   for i, place in named {
-    expect can_be_sealed_without_reopening(place.town.start) == (i < 2)
+    expect can_be_sealed_without_reopening(place.start) == (i < 2)
   }
 }

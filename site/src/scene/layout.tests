@@ -11,7 +11,7 @@ test "a tunnel under the stones goes round them to the surface" {
 }
 
 test "in every town, each tunnel climbs from its own stone to the surface and meets no other stone" {
-  board = places.named[each(0..places.named.size)].town.start
+  board = places.named[each(0..places.named.size)].start
   layout = Layout.of(board)
   expect layout.tunnels.size == board.stones.sum(stone => stone.tunnels.list().size)
   for tunnel in layout.tunnels {
