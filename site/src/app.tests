@@ -1,4 +1,5 @@
-import test_tabs { css, open_tab }
+import test_tabs { css, open_blank_tab, open_tab, wait }
+import ./helpers { angles }
 import ./rules/sides { Side, Sides }
 import ./scene/shapes
 
@@ -65,4 +66,23 @@ test "Restart goes back to the first position" {
   expect tab.texts(css("dd")) == ["0 of 1", "2", "2"]
   tab.click("Restart")
   expect tab.texts(css("dd")) == ["1 of 1", "0", "2"] and tab.count(css(".rooms.lit")) == 0
+}
+
+test "a stone rolls to its notch, and is there at once if another starts to turn" {
+  tab = open_tab("/")
+  tab.press_in("Stone B", "right")
+  wait(100ms)
+  expect angles(tab)[0] == 0.0 and -90.0 < angles(tab)[1] < -5.0
+  tab.press_in("Stone A", "left")
+  expect angles(tab)[0] > 45.0 and angles(tab)[1] == 0.0
+  wait(1s)
+  expect angles(tab) == [0.0, 0.0]
+}
+
+test "stones don't roll for someone who has asked for less motion" {
+  tab = open_blank_tab()
+  tab.set_reduced_motion(true)
+  tab.visit("/")
+  tab.press_in("Stone B", "right")
+  expect angles(tab) == [0.0, 0.0] and tab.texts(css("dd"))[1] == "1"
 }

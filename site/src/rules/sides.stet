@@ -8,7 +8,10 @@ pub table Side | across: Int | down: Int | bit: u8 {
   west         | -1          | 0         | 8
 }
 
-pub type Way = clockwise | counterclockwise
+pub table Way      | sign: F64 {
+  clockwise        | 1.0
+  counterclockwise | -1.0
+}
 
 pub fn Way.reversed(self) -> Way {
   if self == :clockwise { :counterclockwise } else { :clockwise }

@@ -14,7 +14,11 @@ pub view Marks(remark: Remark, board: Board) {
     :hinted(hint) => {
       stone = board.stones[hint.turn.stone]
       <g class="mark hint" transform="translate({shapes.center(stone.cell).svg()})">
-        <path class="tint" d={shapes.outline(stone.scoops)}/>
+        <path
+          class="tint"
+          d={shapes.outline(stone.scoops)}
+          transform="rotate({play.angle_of(hint.turn.stone)})"
+        />
         <TurnArrow way={hint.turn.way}/>
       </g>
     }
@@ -35,10 +39,7 @@ view Blocker(blocker: Stone, blocked: Stone) {
 }
 
 view TurnArrow(way: Way) {
-  <g
-    class="arrow {way.name}"
-    transform={if way == :clockwise { "scale(1 1)" } else { "scale(-1 1)" }}
-  >
+  <g class="arrow {way.name}" transform="scale({way.sign} 1)">
     <g class="circling">
       <path class="shaft" d="M -19.7 7.2 A 21 21 0 1 1 21 0"/>
       <path class="head" d="M 13 -2 H 29 L 20 11 Z"/>

@@ -19,10 +19,14 @@ pub view Socket(stone: Stone) {
   <circle class="socket" cx={center.x} cy={center.y} r={shapes.radius + 4.0}/>
 }
 
-pub view Millstone(index: Int, stone: Stone) {
+pub view Millstone(index: Int, stone: Stone, angle: F64) {
   <g class="millstone" transform="translate({shapes.center(stone.cell).svg()})">
-    <path class="thickness" d={shapes.outline(stone.scoops)} transform="translate(0 3)"/>
-    <g class="wheel">
+    <path
+      class="thickness"
+      d={shapes.outline(stone.scoops)}
+      transform="translate(0 3) rotate({angle})"
+    />
+    <g class="wheel" transform="rotate({angle})">
       <path class="face" d={shapes.outline(stone.scoops)} fill="url(#tuff)"/>
       for side in Side.all {
         <g transform="rotate({shapes.bearing(side)})">

@@ -27,7 +27,9 @@ pub view Scene() {
     for index, stone in board.stones key index { <Socket stone={stone}/> }
     <Mouths tunnels={@plan.tunnels} board={board}/>
     <g>
-      for index, stone in board.stones key index { <Millstone index={index} stone={stone}/> }
+      for index, stone in board.stones key index {
+        <Millstone index={index} stone={stone} angle={play.angle_of(index)}/>
+      }
     </g>
     if play.remark is some(remark) { <Marks remark={remark} board={board}/> }
     for index, stone in board.stones key index { <Handle index={index} stone={stone}/> }

@@ -1,4 +1,5 @@
 // These walk along the very path that's drawn, to check that the picture keeps the board's rules.
+import ./swing
 
 fn distance(a: Point, b: Point) -> F64 { (a.x - b.x).hypot(a.y - b.y) }
 
@@ -50,6 +51,14 @@ test "a stone reaches into a neighbor's circle exactly where it has no scoop" {
     expect reaches(scoops, bearing(side)) == not scoops.has(side)
     neighbor = center(Cell { column: i8(side.across), row: i8(side.down) })
     expect distance(neighbor, polar(spacing, bearing(side))) < 0.001
+  }
+}
+
+test "a blocked stone that rattles doesn't touch the neighbor in its scoop" {
+  scoops = pattern(each(0..16))
+  for side in scoops.list() {
+    expect not reaches(scoops, bearing(side) + swing.slack)
+    expect not reaches(scoops, bearing(side) - swing.slack)
   }
 }
 

@@ -1,0 +1,13 @@
+import ../rules/sketch
+
+test "a stone comes to rest within a second" {
+  swing = Swing { stone: 0, angle: each(-360.0, -90.0, 0.0, 180.0), speed: each(0.0, 150.0) }
+  expect swing.later(1000) is none
+}
+
+test "a free stone swings as far as it's pushed, and a blocked one only rattles" {
+  board = sketch.read("\n.─.╷") else panic("the stones collide")
+  expect angle_of(1, Swing { stone: 1, angle: -70.0 }, board) == -70.0
+  expect angle_of(0, Swing { stone: 1, angle: -70.0 }, board) == 0.0
+  expect angle_of(0, Swing { stone: 0, angle: -70.0 }, board) == -2.0
+}
