@@ -1,18 +1,23 @@
 import test_tabs { css, open_blank_tab, open_tab, wait }
-import ./helpers { angles }
-import ./rules/sides { Side, Sides }
-import ./scene/shapes
+import ./helpers { angles, scoops, tally }
 
 with test_tabs
 
 test "a free stone turns either way, and a blocked one stays" {
   tab = open_tab("/")
   tab.press_in("Stone A", "right")
-  expect tab.attribute(css(".millstone:nth-of-type(1) .face"), "d")
-    == shapes.outline(Sides.of([:east, :west]))
+  expect scoops(tab, 0) == [:east, :west]
   tab.press_in("Stone B", "left")
-  expect tab.attribute(css(".millstone:nth-of-type(2) .face"), "d")
-    == shapes.outline(Sides.of([:east]))
+  expect scoops(tab, 1) == [:east]
+  tab.press_in("Stone B", "enter")
+  expect scoops(tab, 1) == [:south]
+}
+
+test "each stone is described for a screen reader" {
+  tab = open_tab("/")
+  expect tab.attribute("Stone A", "aria-description")
+    == "Scoops face east and west. B is to the east. The tunnel to the west is open."
+  expect tab.attribute("Stone B", "aria-description") == "Scoops face south. A is to the west."
 }
 
 test "the wind blows down a tunnel until solid rock covers it" {
@@ -37,9 +42,9 @@ test "a refused turn marks its blocker until a stone turns, and isn't counted" {
   tab.press_in("Stone A", "right")
   expect tab.texts(css(".message")) == ["Stone A won't turn. B has solid rock in its way."]
   expect tab.attribute(css(".blocker"), "transform") == "translate(80.00 0.00)"
-  expect tab.texts(css("dd")) == ["1 of 1", "0", "2"]
+  expect tally(tab) == ["1 of 1", "0", "2"]
   tab.press_in("Stone B", "right")
-  expect tab.count(css(".blocker")) == 0 and tab.texts(css("dd")) == ["1 of 1", "1", "2"]
+  expect tab.count(css(".blocker")) == 0 and tally(tab) == ["1 of 1", "1", "2"]
 }
 
 test "a hint is for the position on the screen, and goes when that changes" {
@@ -63,9 +68,9 @@ test "Restart goes back to the first position" {
   expect tab.is_disabled("Undo") and tab.is_disabled("Restart")
   tab.press_in("Stone B", "right")
   tab.press_in("Stone A", "right")
-  expect tab.texts(css("dd")) == ["0 of 1", "2", "2"]
+  expect tally(tab) == ["0 of 1", "2", "2"]
   tab.click("Restart")
-  expect tab.texts(css("dd")) == ["1 of 1", "0", "2"] and tab.count(css(".rooms.lit")) == 0
+  expect tally(tab) == ["1 of 1", "0", "2"] and tab.count(css(".rooms.lit")) == 0
 }
 
 test "a stone rolls to its notch, and is there at once if another starts to turn" {
@@ -84,5 +89,5 @@ test "stones don't roll for someone who has asked for less motion" {
   tab.set_reduced_motion(true)
   tab.visit("/")
   tab.press_in("Stone B", "right")
-  expect angles(tab) == [0.0, 0.0] and tab.texts(css("dd"))[1] == "1"
+  expect angles(tab) == [0.0, 0.0] and tally(tab)[1] == "1"
 }

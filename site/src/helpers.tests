@@ -1,5 +1,6 @@
 // Ways to read the drawing back.
 import test_tabs { BrowserTab, css }
+import ./rules/sides { Side }
 
 // The angle from its notch at which each stone is drawn.
 pub fn angles(tab: BrowserTab) -> List<F64> {
@@ -10,4 +11,14 @@ pub fn angles(tab: BrowserTab) -> List<F64> {
   }
 
   found
+}
+
+// The numbers of open tunnels, of turns made and of the fewest turns that seal the town.
+pub fn tally(tab: BrowserTab) -> List<Text> { tab.texts(css(".tally dd")) }
+
+// The sides that a stone's scoops face, found from the outline that's drawn.
+pub fn scoops(tab: BrowserTab, stone: Int) -> List<Side> {
+  outline = tab.attribute(css(".millstone:nth-child({stone + 1}) .face"), "d") else ""
+  arcs = outline.split('A').list()
+  Side.all.filter(side => arcs[1 + 2 * Int(side)].starts_with(" 52"))
 }

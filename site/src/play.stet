@@ -1,7 +1,9 @@
 // The game that's on the screen, and all that the player can do to it.
+import ./motion
 import ./rules/board { Turn }
 import ./rules/game { Game, Hint }
 import ./rules/places
+import ./scene/drag
 import ./scene/shapes { notch_degrees }
 import ./scene/swing { Swing }
 
@@ -13,18 +15,17 @@ const rattle_speed = 150.0
 pub var place = places.named[0]
 pub var game = Game(places.named[0].town())
 pub var remark: Remark? = none
-var moving: Swing? = none
 
 pub live is_sealed = @game.board.is_sealed()
 
-pub fn angle_of(stone: Int) -> F64 { swing.angle_of(stone, @moving, @game.board) }
+pub fn angle_of(stone: Int) -> F64 { swing.angle_of(stone, motion.moving, @game.board) }
 
 pub fn turn(wanted: Turn) {
   match @game.turn(wanted) {
     :turned => show_turn(wanted)
     :blocked(blockers) => {
       @remark = :refused(wanted.stone, blockers)
-      let_swing(Swing { stone: wanted.stone, speed: wanted.way.sign * rattle_speed })
+      motion.let_swing(Swing { stone: wanted.stone, speed: wanted.way.sign * rattle_speed })
     }
     :already_sealed => {}
   }
@@ -38,32 +39,41 @@ pub fn undo() {
 fn show_turn(made: Turn) {
   @remark = none
   angle = angle_of(made.stone) - made.way.sign * notch_degrees
-  let_swing(Swing { stone: made.stone, angle })
+  motion.let_swing(Swing { stone: made.stone, angle })
+}
+
+pub fn begin_drag(stone: Int) {
+  if @is_sealed { return }
+  blockers = @game.board.blockers(stone)
+  if not blockers.is_empty() {
+    @remark = :refused(stone, blockers)
+  } else if @remark is some(:refused(..)) {
+    @remark = none
+  }
+
+  motion.hold(Swing { stone })
+}
+
+pub fn finish_drag(stone: Int) {
+  if motion.held?.stone != stone { return }
+  ways = drag.notches(angle_of(stone))
+  cancel_drag(stone)
+  for way in ways { turn(Turn { stone, way }) }
+}
+
+// Lets a stone that's being dragged roll back to its notch.
+pub fn cancel_drag(stone: Int) {
+  if motion.held?.stone != stone { return }
+  motion.let_swing(Swing { stone, angle: drag.unwound(angle_of(stone)) })
 }
 
 pub fn restart() {
   @game = Game(@game.town)
   @remark = none
-  @moving = none
+  motion.stop()
 }
 
 pub fn ask_for_hint() {
   hint = @game.hint() else return
   @remark = :hinted(hint)
-}
-
-fn let_swing(from: Swing) {
-  @moving = if Window.matches_media("(prefers-reduced-motion: reduce)") { none } else { from }
-  settle()
-}
-
-action settle() {
-  skip if running
-
-  var last_frame = await Window.next_frame()
-  while @moving is not none {
-    now = await Window.next_frame()
-    @moving = @moving?.later((now - last_frame).to_int_clamped(1, 1000))
-    last_frame = now
-  }
 }

@@ -1,4 +1,5 @@
 // What the page calls things, and what it says about them.
+import ./rules/board { Board }
 import ./rules/game { Hint }
 
 pub fn letter(stone: Int) -> Text { "{Char(u8(Int('A') + stone))}" }
@@ -9,6 +10,24 @@ fn listed(items: [Text]) -> Text {
 }
 
 expect listed(["A"]) == "A" and listed(["A", "B", "C"]) == "A, B and C"
+
+// All that can be seen of a stone, for someone who can't see it.
+pub fn description(index: Int, board: Board) -> Text {
+  stone = board.stones.get(index) else return ""
+  var text = "Scoops face {listed(stone.scoops.list().map(side => Text(side.name)))}."
+  for i, other in board.stones {
+    if stone.cell.side_toward(other.cell) is some(side) {
+      text.add(" {letter(i)} is to the {side.name}.")
+    }
+  }
+
+  for side in stone.tunnels.list() {
+    state = if stone.open_tunnels().has(side) { "open" } else { "sealed" }
+    text.add(" The tunnel to the {side.name} is {state}.")
+  }
+
+  text
+}
 
 pub fn refusal(stone: Int, blockers: [Int]) -> Text {
   names = listed(blockers.map(blocker => letter(blocker)))

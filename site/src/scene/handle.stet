@@ -1,27 +1,99 @@
 // The part of a stone that the player works. It lies over the drawing of the stone.
+import ../motion
 import ../play
 import ../rules/board { Stone, Turn }
 import ../rules/sides { Way }
 import ../words
-import ./shapes
+import ./drag
+import ./shapes { Point }
+
+const bounds_radius = shapes.radius + 2.0
+
+// A press that wanders less than this is a tap.
+const tap_wobble = 8.0
+
+data Press { pointer: Int, at: Point }
+
+// Where the pointer is, measured from the axle in the units of the drawing.
+fn from_axle(event: PointerEvent) -> Point {
+  scale = 2.0 * bounds_radius / event.width
+  Point { x: event.x * scale - bounds_radius, y: event.y * scale - bounds_radius }
+}
+
+fn way_at(event: PointerEvent) -> Way {
+  if event.x < event.width / 2.0 { :counterclockwise } else { :clockwise }
+}
 
 pub view Handle(index: Int, stone: Stone) {
+  var press: Press? = none
+  var was_dragged = false
+  var hovered = Way.clockwise
+
   fn turn(way: Way) { play.turn(Turn { stone: index, way }) }
 
+  fn begin(event: PointerEvent) {
+    if event.button != 0 { return }
+    play.cancel_drag(index)
+    @press = Press { pointer: event.id, at: from_axle(event) }
+    @was_dragged = false
+  }
+
+  fn follow(event: PointerEvent) {
+    @hovered = way_at(event)
+    last = @press else return
+    at = from_axle(event)
+    if last.pointer != event.id { return }
+    if not @was_dragged {
+      if (at.x - last.at.x).hypot(at.y - last.at.y) < tap_wobble { return }
+      @was_dragged = true
+      play.begin_drag(index)
+    }
+
+    motion.twist(index, drag.sweep(last.at, at))
+    @press = Press { ..last, at }
+  }
+
+  fn end(event: PointerEvent, is_canceled: Bool) {
+    if @press?.pointer != event.id { return }
+    @press = none
+    if is_canceled { play.cancel_drag(index) } else { play.finish_drag(index) }
+  }
+
+  // The browser sends a click at the end of a drag too. A screen reader's click has no count.
+  fn tap(event: PointerEvent) {
+    if event.click_count == 0 { turn(:clockwise) } else if not @was_dragged { turn(way_at(event)) }
+  }
+
   <g
+    id="stone-{index}"
     class="handle"
+    class.still={play.is_sealed or motion.held is not none}
     transform="translate({shapes.center(stone.cell).svg()})"
     role="button"
     tabindex="0"
     aria-label="Stone {words.letter(index)}"
-    on.click={turn(if event.x < event.width / 2.0 { :counterclockwise } else { :clockwise })}
+    aria-description={words.description(index, play.game.board)}
+    on.pointerdown={begin(event)}
+    on.pointermove={follow(event)}
+    on.pointerup={end(event, false)}
+    on.pointercancel={end(event, true)}
+    on.click={tap(event)}
     on.keydown.left.prevent={turn(:counterclockwise)}
     on.keydown.right.prevent={turn(:clockwise)}
     on.keydown.enter.prevent={turn(:clockwise)}
     on.keydown.space.prevent={turn(:clockwise)}
+    on.keydown.escape={play.cancel_drag(index)}
   >
     // The pointer is measured from this circle's box, so that the box's middle is the axle.
-    <circle class="bounds" r={shapes.radius + 4.0}/>
+    <circle class="bounds" r={bounds_radius}/>
     <path class="reach" d={shapes.outline(stone.scoops)}/>
+    for way in Way.all {
+      <path
+        class="pointer"
+        class.chosen={way == @hovered}
+        transform="scale({way.sign} 1)"
+        d="M 14 -15 A 20.5 20.5 0 0 1 16 13 M 15.5 6 L 15 14 L 23 13"
+      />
+    }
   </g>
 }

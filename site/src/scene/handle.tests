@@ -1,0 +1,118 @@
+// These play the first town, in which B is free, and blocks A until its scoop faces west.
+import test_tabs { BrowserTab, css, open_blank_tab, open_tab, wait }
+import ../helpers { angles, scoops, tally }
+
+with test_tabs
+
+// A point on a stone's face, measured from the corner of its box.
+fn on_face(tab: BrowserTab, stone: Str, bearing: F64) -> Point {
+  half = tab.bounding_box(stone).width / 2.0
+  Point { x: half, y: half }.plus(shapes.polar(half * 0.45, bearing))
+}
+
+fn point(tab: BrowserTab, stone: Str, bearing: F64) {
+  at = on_face(tab, stone, bearing)
+  tab.point_at(stone, at.x, at.y)
+}
+
+// Presses at the top of the stone and goes round, but doesn't let go.
+fn drag_round(tab: BrowserTab, stone: Str, degrees: F64) {
+  point(tab, stone, 0.0)
+  tab.pointer_down()
+  for step in 1..=6 { point(tab, stone, degrees * F64(step) / 6.0) }
+}
+
+fn click_at(tab: BrowserTab, stone: Str, bearing: F64) {
+  point(tab, stone, bearing)
+  tab.pointer_down()
+  tab.pointer_up()
+}
+
+fn touch_round(tab: BrowserTab, stone: Str, degrees: F64, finger: Int) {
+  (from, to) = (on_face(tab, stone, 0.0), on_face(tab, stone, degrees))
+  tab.finger_down(stone, from.x, from.y, finger: finger)
+  tab.finger_move(stone, to.x, to.y, finger: finger)
+}
+
+fn open_phone() -> BrowserTab {
+  tab = open_blank_tab()
+  tab.add_touch_screen()
+  tab.resize(390, 780)
+  tab.visit("/")
+  tab
+}
+
+test "a click turns a stone the way of the arrow on that side" {
+  tab = open_tab("/")
+  click_at(tab, "Stone B", 270.0)
+  expect scoops(tab, 1) == [:east]
+  click_at(tab, "Stone B", 90.0)
+  click_at(tab, "Stone B", 90.0)
+  expect scoops(tab, 1) == [:west] and tally(tab)[1] == "3"
+}
+
+test "a dragged stone follows the pointer, and turns by whole notches when it's let go" {
+  tab = open_tab("/")
+  drag_round(tab, "Stone B", -165.0)
+  expect (angles(tab)[1] + 165.0).abs() < 3.0 and tally(tab)[1] == "0"
+  tab.pointer_up()
+  wait(1s)
+  expect scoops(tab, 1) == [:north] and angles(tab) == [0.0, 0.0] and tally(tab)[1] == "2"
+  click_at(tab, "Stone B", 90.0)
+  expect scoops(tab, 1) == [:east]
+}
+
+test "a stone that's dragged back to where it was doesn't turn" {
+  tab = open_tab("/")
+  drag_round(tab, "Stone B", 100.0)
+  point(tab, "Stone B", 5.0)
+  tab.pointer_up()
+  expect scoops(tab, 1) == [:south] and tally(tab)[1] == "0"
+}
+
+test "dragging a blocked stone shows the blocker, and only rattles it" {
+  tab = open_tab("/")
+  drag_round(tab, "Stone A", 90.0)
+  expect angles(tab) == [2.0, 0.0] and tab.count(css(".blocker")) == 1
+  tab.pointer_up()
+  expect scoops(tab, 0) == [:east, :west] and tally(tab)[1] == "0"
+}
+
+test "Escape gives up a drag" {
+  tab = open_tab("/")
+  drag_round(tab, "Stone B", 90.0)
+  tab.press("escape")
+  point(tab, "Stone B", 120.0)
+  tab.pointer_up()
+  wait(1s)
+  expect scoops(tab, 1) == [:south] and angles(tab) == [0.0, 0.0] and tally(tab)[1] == "0"
+}
+
+test "a drag that's carried past the sealing notch stops there" {
+  tab = open_tab("/")
+  click_at(tab, "Stone B", 90.0)
+  drag_round(tab, "Stone A", 170.0)
+  tab.pointer_up()
+  wait(1s)
+  expect tally(tab) == ["0 of 1", "2", "2"] and angles(tab) == [0.0, 0.0]
+}
+
+test "a touch that the browser takes over turns nothing" {
+  tab = open_phone()
+  touch_round(tab, "Stone B", 90.0, 1)
+  expect angles(tab)[1] > 80.0
+  tab.cancel_touch()
+  wait(1s)
+  expect scoops(tab, 1) == [:south] and angles(tab) == [0.0, 0.0]
+}
+
+test "two fingers can't turn two neighbors at once" {
+  tab = open_phone()
+  click_at(tab, "Stone B", 90.0)
+  touch_round(tab, "Stone A", 80.0, 1)
+  touch_round(tab, "Stone B", 80.0, 2)
+  expect angles(tab)[0] == 0.0 and angles(tab)[1] > 70.0
+  tab.finger_up(finger: 1)
+  tab.finger_up(finger: 2)
+  expect scoops(tab, 0) == [:east, :west] and scoops(tab, 1) == [:north]
+}
