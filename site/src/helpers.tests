@@ -22,3 +22,14 @@ pub fn scoops(tab: BrowserTab, stone: Int) -> List<Side> {
   arcs = outline.split('A').list()
   Side.all.filter(side => arcs[1 + 2 * Int(side)].starts_with(" 52"))
 }
+
+// Makes turns by the keyboard. "B> A<" turns B clockwise, and then A counterclockwise.
+pub fn make_turns(tab: BrowserTab, turns: Str) {
+  for turn in turns.words() {
+    tab.press_in("Stone {turn[..1]}", if turn.ends_with(">") { "right" } else { "left" })
+  }
+}
+
+pub fn message(tab: BrowserTab) -> Text { tab.texts(css(".message")).join("") }
+
+pub fn lamps(tab: BrowserTab) -> Text? { tab.attribute(css(".panel .lamps"), "aria-label") }

@@ -1,25 +1,48 @@
 // The town's name, the score so far and the buttons.
 import icons { Icon }
+import ./lamps { LampRow }
 import ./play
+import ./rules/places
 import ./words
 
 pub view Panel() {
   <section class="panel" aria-label="This town">
-    <h2>{play.place.name}</h2>
+    <div class="title">
+      <h2><small>"Town {play.number}"</small>{play.place.name}</h2>
+      <LampRow lit={play.lamps_in(play.number)}/>
+    </div>
     <Tally/>
     <Message/>
     <div class="buttons">
-      <button disabled={play.game.turns.is_empty()} on.click={play.undo()}>
+      <button disabled={not play.can_undo} on.click={play.undo()}>
         <Icon name={icons.undo_2}/>"Undo"
       </button>
-      <button disabled={play.game.turns.is_empty()} on.click={play.restart()}>
+      <button disabled={not play.can_restart} on.click={play.restart()}>
         <Icon name={icons.refresh_ccw}/>"Restart"
       </button>
-      <button disabled={play.is_sealed} on.click={play.ask_for_hint()}>
-        <Icon name={icons.lightbulb}/>"Hint"
-      </button>
+      <Onward/>
     </div>
   </section>
+}
+
+// It's one button, so that it keeps the focus. A hint costs lamps, so a double click on Next
+// mustn't ask for one.
+view Onward() {
+  fn go_on() {
+    if play.is_sealed {
+      play.visit(play.number % places.named.size + 1)
+    } else {
+      play.ask_for_hint()
+    }
+  }
+
+  <button class.primary={play.is_sealed} on.click={if event.click_count < 2 { go_on() }}>
+    if play.is_sealed {
+      "Next"<Icon name={icons.arrow_right}/>
+    } else {
+      <Icon name={icons.lightbulb}/>"Hint"
+    }
+  </button>
 }
 
 view Tally() {
@@ -43,7 +66,9 @@ view Message() {
         {words.refusal(stone, blockers)}
       </span>
       some(:hinted(hint)) => <span class="advice">{words.advice(hint)}</span>
-      none if play.is_sealed => "Sealed. The lamps are lit."
+      none if play.is_sealed => <span class="praise">
+        {words.praise(play.lamps_earned, play.game)}
+      </span>
       none => "{play.place.saying}"
     }
   </p>

@@ -1,8 +1,12 @@
 // The game that's on the screen, and all that the player can do to it.
+import router
+import storage
 import ./motion
 import ./rules/board { Turn }
 import ./rules/game { Game, Hint }
 import ./rules/places
+import ./rules/progress { Attempt, Progress }
+import ./rules/town { Town }
 import ./scene/drag
 import ./scene/shapes { notch_degrees }
 import ./scene/swing { Swing }
@@ -12,17 +16,60 @@ pub type Remark = refused(stone: Int, blockers: List<Int>) | hinted(Hint)
 
 const rattle_speed = 150.0
 
-pub var place = places.named[0]
-pub var game = Game(places.named[0].town())
+live saved = storage.slot("progress", Progress {})
+
+pub var number = first_number()
+pub var place = places.named[@number - 1]
+pub var game = attempt_in(@number).replay(@place.town())
+var is_hinted = attempt_in(@number).is_hinted
 pub var remark: Remark? = none
 
+// Restart is easy to press by mistake, so until the next turn, Undo brings this attempt back.
+var abandoned: Attempt? = none
+
 pub live is_sealed = @game.board.is_sealed()
+pub live lamps_earned = progress.lamps_for(@game, @is_hinted)
+pub live can_undo = not @game.turns.is_empty() or @abandoned is not none
+pub live can_restart = not @game.turns.is_empty() or @is_hinted
+
+pub fn lamps_in(town: Int) -> Int { @saved.value.lamps_in(town) }
+
+fn attempt_in(town: Int) -> Attempt { @saved.value.attempts.get(town) else Attempt {} }
+
+// A link to a town comes before the one that was played last.
+fn first_number() -> Int {
+  asked = [router.query("town")?.to_int() else 0, @saved.value.town]
+  asked.first_where(town => 1 <= town <= places.named.size) else 1
+}
+
+pub fn visit(town: Int) {
+  @number = town
+  @place = places.named[town - 1]
+  @abandoned = none
+  resume(@place.town(), attempt_in(town))
+  router.replace("?town={town}")
+}
+
+fn resume(town: Town, attempt: Attempt) {
+  @game = attempt.replay(town)
+  @is_hinted = attempt.is_hinted
+  @remark = none
+  motion.stop()
+  save()
+}
+
+fn save() {
+  (town, attempt, earned) = (@number, current_attempt(), @lamps_earned)
+  @saved.change(it => it.record(town, attempt, earned))
+}
+
+fn current_attempt() -> Attempt { Attempt { turns: @game.turns, is_hinted: @is_hinted } }
 
 pub fn angle_of(stone: Int) -> F64 { swing.angle_of(stone, motion.moving, @game.board) }
 
 pub fn turn(wanted: Turn) {
   match @game.turn(wanted) {
-    :turned => show_turn(wanted)
+    :turned => after_turn(wanted)
     :blocked(blockers) => {
       @remark = :refused(wanted.stone, blockers)
       motion.let_swing(Swing { stone: wanted.stone, speed: wanted.way.sign * rattle_speed })
@@ -32,12 +79,19 @@ pub fn turn(wanted: Turn) {
 }
 
 pub fn undo() {
-  if @game.undo() is some(back) { show_turn(back) }
+  if @game.undo() is some(back) {
+    after_turn(back)
+  } else if @abandoned.take() is some(attempt) {
+    resume(@game.town, Attempt { ..attempt, is_hinted: attempt.is_hinted or @is_hinted })
+  }
 }
 
-// The board has moved on by a notch, so the stone is drawn a notch behind, and catches up.
-fn show_turn(made: Turn) {
+fn after_turn(made: Turn) {
   @remark = none
+  @abandoned = none
+  save()
+
+  // The board has moved on by a notch, so the stone is drawn a notch behind, and catches up.
   angle = angle_of(made.stone) - made.way.sign * notch_degrees
   motion.let_swing(Swing { stone: made.stone, angle })
 }
@@ -68,12 +122,13 @@ pub fn cancel_drag(stone: Int) {
 }
 
 pub fn restart() {
-  @game = Game(@game.town)
-  @remark = none
-  motion.stop()
+  if not @game.turns.is_empty() { @abandoned = current_attempt() }
+  resume(@game.town, Attempt {})
 }
 
 pub fn ask_for_hint() {
   hint = @game.hint() else return
   @remark = :hinted(hint)
+  @is_hinted = true
+  save()
 }

@@ -1,6 +1,6 @@
 // What the page calls things, and what it says about them.
 import ./rules/board { Board }
-import ./rules/game { Hint }
+import ./rules/game { Game, Hint }
 
 pub fn letter(stone: Int) -> Text { "{Char(u8(Int('A') + stone))}" }
 
@@ -38,4 +38,13 @@ pub fn refusal(stone: Int, blockers: [Int]) -> Text {
 pub fn advice(hint: Hint) -> Text {
   left = hint.turns_left.with_noun("turn", "turns")
   "Turn {letter(hint.turn.stone)} {hint.turn.way.name}. The shortest way from here takes {left}."
+}
+
+pub fn praise(lamps: Int, game: Game) -> Text {
+  sealed = "Sealed in {game.turns.size} turns"
+  match lamps {
+    1 => "{sealed}. Do it without a hint to earn a second lamp."
+    2 => "{sealed}. Do it in {game.town.fewest_turns()} to earn the third lamp."
+    else => "{sealed}, the fewest there can be. Sleep well."
+  }
 }

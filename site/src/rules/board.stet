@@ -2,6 +2,7 @@
 //
 // Stones stand on a square grid, so close that the circles of two neighbors overlap. A scoop is
 // that overlap cut out of a stone, so the two fit as long as one of them has a scoop there.
+import json { Json }
 import ./sides { Side, Sides, Way }
 
 pub data Cell { column: i8, row: i8 }
@@ -11,6 +12,7 @@ pub data Stone { cell: Cell, scoops: Sides, tunnels: Sides }
 
 // A turn of one notch. A stone is known by its place in the board's list.
 pub data Turn { stone: Int, way: Way }
+Turn is Json
 
 pub type Board { pub readonly stones: List<Stone> }
   // No two stones ever take up the same space.

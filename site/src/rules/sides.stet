@@ -1,4 +1,5 @@
 // The four sides of a stone, and how a turn of one notch carries them round.
+import json { Json }
 
 // A step to the south goes down the screen.
 pub table Side | across: Int | down: Int | bit: u8 {
@@ -12,6 +13,8 @@ pub table Way      | sign: F64 {
   clockwise        | 1.0
   counterclockwise | -1.0
 }
+
+Way is Json
 
 pub fn Way.reversed(self) -> Way {
   if self == :clockwise { :counterclockwise } else { :clockwise }

@@ -1,0 +1,93 @@
+import json
+import test_tabs { css, open_tab }
+import ./helpers { lamps, make_turns, message, scoops, tally }
+
+with test_tabs
+
+test "lamps are earned for sealing, for doing it unaided and for the fewest turns, and are kept" {
+  tab = open_tab("/")
+  expect lamps(tab) == "0 of 3 lamps"
+  tab.click("Hint")
+  make_turns(tab, "B> A>")
+  expect message(tab) == "Sealed in 2 turns. Do it without a hint to earn a second lamp."
+  expect lamps(tab) == "1 of 3 lamps" and tab.count(css(".lamps .lit")) == 1
+  tab.click("Restart")
+  make_turns(tab, "B< B< B< A>")
+  expect message(tab) == "Sealed in 4 turns. Do it in 2 to earn the third lamp."
+  expect lamps(tab) == "2 of 3 lamps"
+  tab.click("Restart")
+  make_turns(tab, "B> A<")
+  expect message(tab) == "Sealed in 2 turns, the fewest there can be. Sleep well."
+  tab.click("Restart")
+  make_turns(tab, "B< B< B< A>")
+  expect lamps(tab) == "3 of 3 lamps"
+}
+
+test "a reload keeps the town, the position, the turns to undo, and that a hint was taken" {
+  tab = open_tab("/")
+  tab.click("Hint")
+  tab.reload()
+  make_turns(tab, "B> A>")
+  expect lamps(tab) == "1 of 3 lamps"
+  tab.click("Next")
+  expect tab.address().ends_with("?town=2")
+  make_turns(tab, "A<")
+  tab.visit("/")
+  expect tab.has_text(css("h2"), "Three Sisters") and scoops(tab, 0) == [:east, :south]
+  tab.click("Undo")
+  expect scoops(tab, 0) == [:south, :west] and tally(tab) == ["3 of 3", "0", "4"]
+}
+
+test "Undo takes back a Restart, until another turn is made" {
+  tab = open_tab("/")
+  make_turns(tab, "B< B<")
+  tab.click("Restart")
+  tab.click("Undo")
+  expect scoops(tab, 1) == [:north] and tally(tab)[1] == "2"
+  tab.click("Restart")
+  make_turns(tab, "B>")
+  tab.click("Undo")
+  expect scoops(tab, 1) == [:south] and tab.is_disabled("Undo")
+}
+
+test "a Restart can't be undone into another town" {
+  tab = open_tab("/")
+  make_turns(tab, "B> A>")
+  tab.click("Restart")
+  tab.click("Undo")
+  tab.click("Next")
+  expect tab.is_disabled("Undo")
+}
+
+test "a double click on Next doesn't take a hint in the next town" {
+  tab = open_tab("/")
+  make_turns(tab, "B> A>")
+  tab.double_click(css(".buttons button:last-child"))
+  expect tab.has_text(css("h2"), "Three Sisters") and tab.count(css(".hint")) == 0
+}
+
+test "a link to a town that doesn't exist opens the first" {
+  tab = open_tab("/?town={each("0", "-3", "x", "99999999999999999999")}")
+  expect tab.has_text(css("h2"), "Doorstep")
+}
+
+test "turns in a save that the rules refuse are left out" {
+  tab = open_tab("/")
+  turns = [0, 7, -1, 1].map(stone => Turn { stone, way: :clockwise })
+  var forged = Progress {}
+  forged.record(1, Attempt { turns }, 0)
+  tab.store(:local, "progress", json.encode(forged))
+  tab.reload()
+  expect tally(tab) == ["1 of 1", "1", "2"] and scoops(tab, 1) == [:west]
+}
+
+test "two tabs keep each other's lamps" {
+  first = open_tab("/?town=1")
+  second = open_tab("/?town=2")
+  make_turns(first, "B> A>")
+  make_turns(second, "A<")
+  second.visit("/?town=1")
+  expect lamps(second) == "3 of 3 lamps"
+  first.click("Next")
+  expect tally(first)[1] == "1"
+}

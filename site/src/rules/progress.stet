@@ -1,0 +1,58 @@
+// What's remembered between visits. Towns are known by their numbers, which start at 1.
+import json { Json }
+import ./board { Turn }
+import ./game { Game }
+import ./solver
+import ./town { Town }
+
+pub const most_lamps = 3
+
+pub type Lamps = Int where 0 <= it <= most_lamps
+
+// A position isn't saved, only the turns that led to it, so no save can make stones overlap.
+pub data Attempt { turns: List<Turn> = [], is_hinted: Bool = false }
+Attempt is Json
+
+pub data Progress {
+  town: Int = 1,
+  attempts: Map<Int, Attempt> = Map(),
+  lamps: Map<Int, Lamps> = Map(),
+}
+
+Progress is Json
+
+// One lamp is for sealing the town, two for doing it unaided, and three for wasting no turn either.
+pub fn lamps_for(game: Game, is_hinted: Bool) -> Lamps {
+  claim (result > 0) == game.board.is_sealed()
+  claim if is_hinted { result <= 1 }
+  claim (result == most_lamps)
+    == (not is_hinted and solver.is_shortest(game.town.start, game.turns))
+
+  if not game.board.is_sealed() { return 0 }
+  if is_hinted { return 1 }
+  if game.turns.size > game.town.fewest_turns() { 2 } else { 3 }
+}
+
+pub fn Progress.lamps_in(self, town: Int) -> Lamps { @lamps.get(town) else 0 }
+
+pub fn Progress.record(edit self, town: Int, attempt: Attempt, earned: Lamps) {
+  // Lamps that have been earned are never lost.
+  claim @lamps_in(town) == max(old @lamps_in(town), earned)
+  claim every other: Int { other == town or @lamps_in(other) == old @lamps_in(other) }
+
+  @town = town
+  @attempts[town] = attempt
+  if earned > @lamps_in(town) { @lamps[town] = earned }
+}
+
+// Plays the saved turns again. Any that the rules refuse are left out.
+pub fn Attempt.replay(self, town: Town) -> Game {
+  claim result.town == town
+
+  var game = Game(town)
+  for turn in @turns {
+    if game.board.is_free(turn.stone) { _ = game.turn(turn) }
+  }
+
+  game
+}
