@@ -1,0 +1,28 @@
+import ./town { Town }
+
+test "a town that's dug can be sealed, but not quickly" {
+  set_time_limit(2m)
+  start = dig(each(19..27))
+  town = Town.of(start) else panic("it can't be sealed")
+  expect town.fewest_turns() >= least_turns
+  expect start.stones.sum(stone => stone.tunnels.list().size) == tunnel_count
+}
+
+test "every outline is small enough to survey" {
+  for outline in outlines {
+    expect outline.bytes.count(mark => mark == '#') <= survey.most_stones
+  }
+}
+
+// Links and saved turns refer to a town by its number, so a change to the digger would spoil them.
+test "a number always gives the same town" {
+  picture = """
+    .........
+    ..o─.╵...
+    .........
+    o┌.└.└.│o
+    .o...o...
+    """
+
+  expect dig(19) == sketch.read(picture)
+}
