@@ -2,14 +2,14 @@
 import icons { Icon }
 import ./lamps { LampRow }
 import ./play
-import ./rules/places
+import ./rules/atlas
 import ./words
 
 pub view Panel() {
   <section class="panel" aria-label="This town">
     <div class="title">
       <h2><small>"Town {play.number}"</small>{play.place.name}</h2>
-      <LampRow lit={play.lamps_in(play.number)}/>
+      <LampRow lit={play.saved.value.lamps_in(play.number)}/>
     </div>
     <Tally/>
     <Message/>
@@ -29,11 +29,7 @@ pub view Panel() {
 // mustn't ask for one.
 view Onward() {
   fn go_on() {
-    if play.is_sealed {
-      play.visit(play.number % places.named.size + 1)
-    } else {
-      play.ask_for_hint()
-    }
+    if play.is_sealed { play.visit(atlas.after(play.number)) } else { play.ask_for_hint() }
   }
 
   <button class.primary={play.is_sealed} on.click={if event.click_count < 2 { go_on() }}>

@@ -2,9 +2,9 @@
 import router
 import storage
 import ./motion
+import ./rules/atlas
 import ./rules/board { Turn }
 import ./rules/game { Game, Hint }
-import ./rules/places
 import ./rules/progress { Attempt, Progress }
 import ./rules/town { Town }
 import ./scene/drag
@@ -16,10 +16,10 @@ pub type Remark = refused(stone: Int, blockers: List<Int>) | hinted(Hint)
 
 const rattle_speed = 150.0
 
-live saved = storage.slot("progress", Progress {})
+pub live saved = storage.slot("progress", Progress {})
 
 pub var number = first_number()
-pub var place = places.named[@number - 1]
+pub var place = atlas.place(@number)
 pub var game = attempt_in(@number).replay(@place.town())
 var is_hinted = attempt_in(@number).is_hinted
 pub var remark: Remark? = none
@@ -32,19 +32,17 @@ pub live lamps_earned = progress.lamps_for(@game, @is_hinted)
 pub live can_undo = not @game.turns.is_empty() or @abandoned is not none
 pub live can_restart = not @game.turns.is_empty() or @is_hinted
 
-pub fn lamps_in(town: Int) -> Int { @saved.value.lamps_in(town) }
-
 fn attempt_in(town: Int) -> Attempt { @saved.value.attempts.get(town) else Attempt {} }
 
 // A link to a town comes before the one that was played last.
 fn first_number() -> Int {
   asked = [router.query("town")?.to_int() else 0, @saved.value.town]
-  asked.first_where(town => 1 <= town <= places.named.size) else 1
+  asked.first_where(town => atlas.has(town)) else 1
 }
 
 pub fn visit(town: Int) {
   @number = town
-  @place = places.named[town - 1]
+  @place = atlas.place(town)
   @abandoned = none
   resume(@place.town(), attempt_in(town))
   router.replace("?town={town}")

@@ -35,6 +35,16 @@ pub fn lamps_for(game: Game, is_hinted: Bool) -> Lamps {
 
 pub fn Progress.lamps_in(self, town: Int) -> Lamps { @lamps.get(town) else 0 }
 
+pub fn Progress.all_lamps(self) -> Int { @lamps.values().sum(lamps => Int(lamps)) }
+
+pub fn Progress.visited(self) -> List<Int> { @attempts.keys().sorted() }
+
+pub fn Progress.first_unvisited(self, from: Int) -> Int {
+  var town = from
+  while @attempts.has(town) { town += 1 }
+  town
+}
+
 pub fn Progress.record(edit self, town: Int, attempt: Attempt, earned: Lamps) {
   // Lamps that have been earned are never lost.
   claim @lamps_in(town) == max(old @lamps_in(town), earned)

@@ -1,0 +1,30 @@
+.town-map { width: min(56rem, 100vw - 1.5rem); max-width: none }
+.total { margin: 0; color: #ffd27d }
+.towns { display: grid; grid-template-columns: repeat(6, 1fr); gap: 0.5rem }
+
+.town {
+  position: relative;
+  display: flex;
+  flex-direction: column;
+  align-items: center;
+  justify-content: center;
+  gap: 0.25rem;
+  min-height: 4.5rem;
+  padding: 1rem 0.25rem 0.5rem;
+  border: 1px solid transparent;
+  border-radius: var(--radius);
+  background: #33211f;
+  color: var(--parchment);
+  font-size: 1rem;
+  text-align: center;
+}
+
+.town:hover { background: #46302d }
+.town[aria-current="true"] { border-color: #f0a93b }
+.town strong { font: 600 0.95rem/1.2 var(--font-heading) }
+.town small { position: absolute; top: 0.3rem; left: 0.45rem; font-size: 0.7rem; color: var(--faded) }
+.miniature { width: 4.8rem; max-width: 100%; fill: #dfc493; stroke: #33211f; stroke-width: 5 }
+
+@media (max-width: 46rem) {
+  .towns { grid-template-columns: repeat(3, 1fr) }
+}

@@ -1,0 +1,73 @@
+// The dialog in which to choose a town.
+import icons { Icon }
+import widgets/dialog
+import ./lamps { LampRow }
+import ./play
+import ./rules/atlas
+import ./rules/board { Board }
+import ./rules/places { named }
+import ./scene/shapes
+
+const depths: [Str] = ["Under the fields", "Under the roots", "Under the springs"]
+const towns_per_depth = named.size / depths.size
+
+pub view TownMap(on.close) {
+  fn choose(town: Int) {
+    play.visit(town)
+    on.close()
+  }
+
+  progress = play.saved.value
+
+  <dialog.Dialog class="cavern town-map" aria-label="Towns" on.close={on.close()}>
+    <header>
+      <h2>"Towns"</h2>
+      <p class="total">"{progress.all_lamps().with_noun("lamp", "lamps")} lit"</p>
+      <button class="icon" aria-label="Close" on.click={on.close()}><Icon name={icons.x}/></button>
+    </header>
+    for depth, title in depths key depth {
+      <h3>{title}</h3>
+      <div class="towns">
+        for town in depth * towns_per_depth + 1..=(depth + 1) * towns_per_depth {
+          <TownButton town={town} on.click={choose(town)}/>
+        }
+      </div>
+    }
+    <h3>"Off the map"</h3>
+    <div class="towns">
+      for town in progress.visited().filter(town => atlas.is_uncharted(town) and atlas.has(town)) {
+        <TownButton town={town} on.click={choose(town)}/>
+      }
+      <button class="plain town" on.click={choose(progress.first_unvisited(named.size + 1))}>
+        <Icon name={icons.pickaxe}/><strong>"Dig a new town"</strong>
+      </button>
+    </div>
+  </dialog.Dialog>
+}
+
+view TownButton(town: Int, ...button) {
+  is_current = town == play.number
+  <button
+    class="plain town"
+    aria-current={if is_current { "true" } else { "false" }}
+    autofocus={is_current}
+    ...
+  >
+    <small>{town}</small>
+    if not atlas.is_uncharted(town) { <Miniature board={named[town - 1].start}/> }
+    <strong>{atlas.name(town)}</strong>
+    <LampRow lit={play.saved.value.lamps_in(town)}/>
+  </button>
+}
+
+view Miniature(board: Board) {
+  centers = board.stones.map(stone => shapes.center(stone.cell))
+  middle = (centers.map(it => it.x).max() else 0.0) / 2.0
+  level = (centers.map(it => it.y).max() else 0.0) / 2.0
+
+  <svg class="miniature" viewBox="{middle - 215.0} {level - 135.0} 430 270" aria-hidden="true">
+    for i, stone in board.stones key i {
+      <path d={shapes.outline(stone.scoops)} transform="translate({centers[i].svg()})"/>
+    }
+  </svg>
+}
