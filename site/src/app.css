@@ -17,7 +17,7 @@ header {
   pointer-events: none;
 }
 
-header button { pointer-events: auto; min-height: 2.5rem }
+header button { pointer-events: auto; min-width: 2.5rem; min-height: 2.5rem }
 h1 { margin: 0 auto 0 0; font-size: 1.6rem; color: #fff3da; text-shadow: 0 1px 10px #1a1030 }
 .stage { grid-area: 1 / 2 }
 .dock { z-index: 1; grid-area: 1 / 1; align-self: center; padding-left: 1.5rem }

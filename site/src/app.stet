@@ -1,18 +1,46 @@
 import icons { Icon }
+import widgets/shortcuts
+import widgets/tooltips
+import ./commands { Deed }
+import ./help { Help }
 import ./panel { Panel }
+import ./play
 import ./scene/scene { Scene }
 import ./town_map { TownMap }
 
-var shows_map = false
+type Overlay = towns | help
+
+var overlay: Overlay? = none
+
+fn run(deed: Deed) {
+  match deed {
+    :undo => play.undo()
+    :restart => play.restart()
+    :hint => play.ask_for_hint()
+    :next => play.move_on()
+    :towns => @overlay = :towns
+    :help => @overlay = :help
+  }
+}
 
 view Page() {
-  <main class="dark">
+  var listener = shortcuts.Listener()
+
+  <main
+    class="dark"
+    on.keydown={if @listener.press(event, commands.all) is some(deed) { run(deed) }}
+  >
     <header>
       <h1>"Roll the Stone Doors"</h1>
-      <button on.click={@shows_map = true}><Icon name={icons.map}/>"Towns"</button>
+      <button class="icon" aria-label="How to play" data-tip="How to play" on.click={run(:help)}>
+        <Icon name={icons.circle_question_mark}/>
+      </button>
+      <button on.click={run(:towns)}><Icon name={icons.map}/>"Towns"</button>
     </header>
     <div class="stage"><Scene/></div>
     <div class="dock"><Panel/></div>
-    if @shows_map { <TownMap on.close={@shows_map = false}/> }
+    if @overlay == :towns { <TownMap on.close={@overlay = none}/> }
+    if @overlay == :help { <Help on.close={@overlay = none}/> }
+    <tooltips.Tooltips/>
   </main>
 }

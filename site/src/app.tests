@@ -1,5 +1,5 @@
 import test_tabs { css, open_blank_tab, open_tab, wait }
-import ./helpers { angles, scoops, tally }
+import ./helpers { angles, make_turns, scoops, tally }
 
 with test_tabs
 
@@ -90,4 +90,33 @@ test "stones don't roll for someone who has asked for less motion" {
   tab.visit("/")
   tab.press_in("Stone B", "right")
   expect angles(tab) == [0.0, 0.0] and tally(tab)[1] == "1"
+}
+
+test "each key does what the help says" {
+  tab = open_tab("/")
+  tab.press("n")
+  expect tab.has_text(css("h2"), "Doorstep")
+  make_turns(tab, "B< B<")
+  tab.press("u")
+  expect tally(tab)[1] == "1"
+  tab.press("h")
+  expect tab.count(css(".hint")) == 1
+  tab.press("r")
+  expect tally(tab)[1] == "0" and tab.count(css(".hint")) == 0
+  make_turns(tab, "B> A>")
+  tab.press("n")
+  expect tab.has_text(css("h2"), "Three Sisters")
+  tab.press("t")
+  expect tab.is_visible("Dig a new town")
+}
+
+test "the help shows a blocked stone and a free one, and keeps keys from the game behind it" {
+  tab = open_tab("/")
+  make_turns(tab, "B>")
+  tab.press("?")
+  expect tab.count(css("figure:first-child .blocker")) == 1
+  expect tab.count(css("figure:last-child .blocker")) == 0
+  tab.press("r")
+  tab.press("escape")
+  expect tab.count(css("dialog")) == 0 and tally(tab)[1] == "1"
 }

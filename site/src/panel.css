@@ -21,6 +21,7 @@ h2 small { display: block; margin-bottom: 0.3em; font: 500 0.75rem var(--font-sa
 .refusal { color: #ff9d92 }
 .praise { color: #ffd27d }
 .advice { color: #8af0b8 }
+.how { margin: 0; font-size: 0.8rem; color: var(--faded) }
 .buttons { display: flex; gap: 0.5rem }
 .buttons button { flex: 1; min-height: 2.75rem; padding-inline: 0.5rem }
 
@@ -28,6 +29,7 @@ h2 small { display: block; margin-bottom: 0.3em; font: 500 0.75rem var(--font-sa
   .panel { gap: 0.6rem; padding: 0.9rem 1rem; border-width: 1px 0 0; border-radius: 16px 16px 0 0 }
   h2 { font-size: 1.35rem }
   h2 small { display: inline; margin-right: 0.7em }
+  .how:not(.needed) { display: none }
   .tally dd { font-size: 1.15rem }
   .message { min-height: 2lh; font-size: 0.9rem }
 }

@@ -2,7 +2,6 @@
 import icons { Icon }
 import ./lamps { LampRow }
 import ./play
-import ./rules/atlas
 import ./words
 
 pub view Panel() {
@@ -13,6 +12,9 @@ pub view Panel() {
     </div>
     <Tally/>
     <Message/>
+    <p class="how" class.needed={play.number == 1}>
+      "Drag a stone round, or tap its left or right side."
+    </p>
     <div class="buttons">
       <button disabled={not play.can_undo} on.click={play.undo()}>
         <Icon name={icons.undo_2}/>"Undo"
@@ -29,7 +31,7 @@ pub view Panel() {
 // mustn't ask for one.
 view Onward() {
   fn go_on() {
-    if play.is_sealed { play.visit(atlas.after(play.number)) } else { play.ask_for_hint() }
+    if play.is_sealed { play.move_on() } else { play.ask_for_hint() }
   }
 
   <button class.primary={play.is_sealed} on.click={if event.click_count < 2 { go_on() }}>

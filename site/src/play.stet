@@ -48,6 +48,10 @@ pub fn visit(town: Int) {
   router.replace("?town={town}")
 }
 
+pub fn move_on() {
+  if @is_sealed { visit(atlas.after(@number)) }
+}
+
 fn resume(town: Town, attempt: Attempt) {
   @game = attempt.replay(town)
   @is_hinted = attempt.is_hinted
