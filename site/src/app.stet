@@ -6,6 +6,7 @@ import ./help { Help }
 import ./panel { Panel }
 import ./play
 import ./scene/scene { Scene }
+import ./sound
 import ./town_map { TownMap }
 
 type Overlay = towns | help
@@ -19,6 +20,7 @@ fn run(deed: Deed) {
     :hint => play.ask_for_hint()
     :next => play.move_on()
     :towns => @overlay = :towns
+    :sound => sound.toggle()
     :help => @overlay = :help
   }
 }
@@ -32,6 +34,15 @@ view Page() {
   >
     <header>
       <h1>"Roll the Stone Doors"</h1>
+      <button
+        class="icon"
+        aria-label="Sound"
+        aria-pressed={sound.is_on}
+        data-tip="Sound"
+        on.click={run(:sound)}
+      >
+        <Icon name={if sound.is_on { icons.volume_2 } else { icons.volume_x }}/>
+      </button>
       <button class="icon" aria-label="How to play" data-tip="How to play" on.click={run(:help)}>
         <Icon name={icons.circle_question_mark}/>
       </button>

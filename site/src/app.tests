@@ -120,3 +120,13 @@ test "the help shows a blocked stone and a free one, and keeps keys from the gam
   tab.press("escape")
   expect tab.count(css("dialog")) == 0 and tally(tab)[1] == "1"
 }
+
+test "sound stays off once it's turned off" {
+  tab = open_tab("/")
+  expect tab.attribute("Sound", "aria-pressed") == "true"
+  tab.click("Sound")
+  tab.reload()
+  expect tab.attribute("Sound", "aria-pressed") == "false"
+  tab.press("m")
+  expect tab.attribute("Sound", "aria-pressed") == "true"
+}

@@ -10,6 +10,7 @@ import ./rules/town { Town }
 import ./scene/drag
 import ./scene/shapes { notch_degrees }
 import ./scene/swing { Swing }
+import ./sound
 
 // What the page is pointing out. It's about one position, so it goes when any stone turns.
 pub type Remark = refused(stone: Int, blockers: List<Int>) | hinted(Hint)
@@ -74,6 +75,7 @@ pub fn turn(wanted: Turn) {
     :turned => after_turn(wanted)
     :blocked(blockers) => {
       @remark = :refused(wanted.stone, blockers)
+      sound.knock()
       motion.let_swing(Swing { stone: wanted.stone, speed: wanted.way.sign * rattle_speed })
     }
     :already_sealed => {}
@@ -92,6 +94,8 @@ fn after_turn(made: Turn) {
   @remark = none
   @abandoned = none
   save()
+  sound.grind()
+  if @is_sealed { sound.chime() }
 
   // The board has moved on by a notch, so the stone is drawn a notch behind, and catches up.
   angle = angle_of(made.stone) - made.way.sign * notch_degrees
@@ -103,6 +107,7 @@ pub fn begin_drag(stone: Int) {
   blockers = @game.board.blockers(stone)
   if not blockers.is_empty() {
     @remark = :refused(stone, blockers)
+    sound.knock()
   } else if @remark is some(:refused(..)) {
     @remark = none
   }
