@@ -22,7 +22,13 @@ h1 { margin: 0 auto 0 0; font-size: 1.6rem; color: #fff3da; text-shadow: 0 1px 1
 .stage { grid-area: 1 / 2 }
 .dock { z-index: 1; grid-area: 1 / 1; align-self: center; padding-left: 1.5rem }
 
-/* In a tall one, the panel goes along the bottom. */
+@media (max-height: 30rem) {
+  header { padding: 0.5rem 0.75rem }
+  h1 { font-size: 1.15rem }
+  .dock { align-self: end; padding: 0 0 0.75rem 0.75rem }
+}
+
+/* In a tall window, the panel goes along the bottom. */
 @media (orientation: portrait) {
   main { grid-template: auto minmax(0, 1fr) auto / minmax(0, 1fr) }
   header { padding: 0.6rem 0.75rem 0 1rem }

@@ -25,11 +25,15 @@ h2 small { display: block; margin-bottom: 0.3em; font: 500 0.75rem var(--font-sa
 .buttons { display: flex; gap: 0.5rem }
 .buttons button { flex: 1; min-height: 2.75rem; padding-inline: 0.5rem }
 
-@media (orientation: portrait) {
-  .panel { gap: 0.6rem; padding: 0.9rem 1rem; border-width: 1px 0 0; border-radius: 16px 16px 0 0 }
+@media (orientation: portrait), (max-height: 30rem) {
+  .panel { gap: 0.6rem; padding: 0.9rem 1rem }
   h2 { font-size: 1.35rem }
   h2 small { display: inline; margin-right: 0.7em }
   .how:not(.needed) { display: none }
   .tally dd { font-size: 1.15rem }
   .message { min-height: 2lh; font-size: 0.9rem }
+}
+
+@media (orientation: portrait) {
+  .panel { border-width: 1px 0 0; border-radius: 16px 16px 0 0 }
 }

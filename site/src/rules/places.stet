@@ -8,7 +8,7 @@ pub data Place { name: Text, saying: Text, start: Board }
 pub const named: List<Place> = [
   place(
     "Doorstep",
-    "Cover the windy tunnel with solid rock. A stone turns only while its neighbors face it with a scoop.",
+    "Cover the tunnel. A stone turns only while its neighbors face it with a scoop.",
     """
       .....
       o─.╷.

@@ -11,4 +11,4 @@
 .window { fill: #241428; transition: fill 0.4s }
 .night .window { fill: #ffc866; transition: fill 1s 1.4s }
 .soil { fill: #86604a }
-.pebble { fill: #c99a72; opacity: 0.11 }
+.pebbles { fill: #c99a72; opacity: 0.11 }

@@ -1,27 +1,28 @@
 // The evening sky and the rock. Both are drawn about the point where the town meets the ground.
 import random
-import ./shapes { Point }
 
 // This is far enough to fill the widest window.
 const reach = 2400.0
 
-data Speck { at: Point, size: F64 }
 data Chimney { x: F64, height: F64 }
 
-const stars = scatter(170, width: 2000.0, height: -420.0)
-const pebbles = scatter(46, width: 330.0, height: 290.0)
+const stars = specks(170, width: 2000.0, height: -420.0, size: 1.0, stretch: 1.0)
+const pebbles = specks(46, width: 320.0, height: 280.0, size: 1.6, stretch: 1.75)
 const far_chimneys = chimney_row(seed: 3, gap: 58.0, tallest: 52.0)
 const near_chimneys = chimney_row(seed: 8, gap: 132.0, tallest: 82.0)
 
-fn scatter(count: Int, width: F64, height: F64) -> List<Speck> {
+// Ovals scattered over an area, as one path.
+fn specks(count: Int, width: F64 = 0.0, height: F64 = 0.0, size: F64 = 1.0, stretch: F64 = 1.0) -> Text {
   var rng = random.new(count)
-  var specks = List<Speck>()
+  var path = ""
   for _ in 0..count {
-    at = Point { x: rng.float() * width, y: rng.float() * height }
-    specks.push(Speck { at, size: 0.4 + rng.float() * rng.float() * 1.3 })
+    (x, y) = (rng.float() * width, 5.0 + rng.float() * height)
+    tall = size * (0.4 + rng.float() * rng.float() * 1.3)
+    radii = "{(tall * stretch).to_fixed(1)} {tall.to_fixed(1)}"
+    path.add("M {x.to_fixed(0)} {y.to_fixed(0)} a {radii} 0 1 0 0.1 0 Z ")
   }
 
-  specks
+  path
 }
 
 fn chimney_row(seed: Int, gap: F64, tallest: F64) -> List<Chimney> {
@@ -46,10 +47,8 @@ pub view Sky(is_night: Bool) {
     </linearGradient>
     <rect x={-reach} y={-reach} width={2.0 * reach} height={reach + 10.0} fill="url(#dusk)"/>
     <rect class="nightfall" x={-reach} y={-reach} width={2.0 * reach} height={reach + 10.0}/>
-    <g class="stars" transform="translate(-1000 -30)">
-      for i, star in stars key i { <circle cx={star.at.x} cy={star.at.y} r={star.size}/> }
-    </g>
-    <path class="moon" d="M 128 -92 a 13 13 0 1 0 15 17 a 11.5 11.5 0 0 1 -15 -17 Z"/>
+    <path class="stars" transform="translate(-1000 -35)" d={stars}/>
+    <path class="moon" d="M 62 -94 a 13 13 0 1 0 15 17 a 11.5 11.5 0 0 1 -15 -17 Z"/>
     <g class="far">
       for i, chimney in far_chimneys key i { <FairyChimney chimney={chimney}/> }
     </g>
@@ -62,8 +61,7 @@ pub view Sky(is_night: Bool) {
 // A cone of soft rock under a cap of hard rock, as stands over the real towns in Cappadocia.
 view FairyChimney(chimney: Chimney) {
   <g transform="translate({chimney.x} 6) scale({chimney.height / 100.0})">
-    <path d="M -42 0 C -22 -16 -14 -48 -8 -82 H 8 C 13 -50 22 -18 44 0 Z"/>
-    <path d="M -16 -80 Q -7 -90 1 -102 Q 8 -90 16 -82 Q 0 -75 -16 -80 Z"/>
+    <path d="M -42 0 C -22 -16 -14 -48 -8 -78 L -16 -80 Q -7 -90 1 -102 Q 8 -90 16 -82 L 8 -78 C 13 -50 22 -18 44 0 Z"/>
     <path
       class="window"
       d="M -7 -30 v -7 a 3.5 3.5 0 0 1 7 0 v 7 Z M 1 -54 v -5 a 2.5 2.5 0 0 1 5 0 v 5 Z"
@@ -76,16 +74,8 @@ const strata: [Literal] = [
 ]
 
 pub view Rock() {
-  <pattern id="pebbles" width="330" height="290" patternUnits="userSpaceOnUse">
-    for i, pebble in pebbles key i {
-      <ellipse
-        class="pebble"
-        cx={pebble.at.x}
-        cy={pebble.at.y}
-        rx={pebble.size * 2.8}
-        ry={pebble.size * 1.6}
-      />
-    }
+  <pattern id="pebbles" width="330" height="292" patternUnits="userSpaceOnUse">
+    <path class="pebbles" transform="translate(5 0)" d={pebbles}/>
   </pattern>
   <rect class="soil" x={-reach} width={2.0 * reach} height="60"/>
   for depth, color in strata key depth { <path d={stratum(depth)} style.fill={color}/> }

@@ -89,8 +89,7 @@ fn climb(start: Square, ways_up: Map<Square, Square?>, corner: Square) -> List<P
     square = next
   }
 
-  lean = F64((square.column * 5).floor_mod(3) - 1) * 13.0
-  course + [Point { x: bend_in(square, corner).x + lean, y: ground_level }]
+  course + [Point { x: bend_in(square, corner).x, y: ground_level }]
 }
 
 // Outside the stones there's room, so a tunnel keeps further off and wanders a little.

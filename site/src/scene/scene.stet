@@ -6,7 +6,7 @@ import ./layout { Layout }
 import ./marks { Marks }
 import ./millstone { Millstone, Socket, StonePaints }
 import ./rooms { Rooms }
-import ./tunnels { Mouths, Tunnels }
+import ./tunnels { Mouths, TunnelPaints, Tunnels }
 
 pub view Scene() {
   live start = play.game.town.start
@@ -15,7 +15,7 @@ pub view Scene() {
   board = play.game.board
 
   <svg class="scene" viewBox={@plan.view_box()} role="group" aria-label="The stone doors">
-    <defs><StonePaints/></defs>
+    <defs><StonePaints/><TunnelPaints/></defs>
     <g transform="translate({@plan.middle} {layout.ground_level})">
       <Sky is_night={board.is_sealed()}/>
       <Rock/>
@@ -25,13 +25,13 @@ pub view Scene() {
     </g>
     <Tunnels tunnels={@plan.tunnels} board={board}/>
     for index, stone in board.stones key index { <Socket stone={stone}/> }
-    <Mouths tunnels={@plan.tunnels} board={board}/>
+    <g><Mouths tunnels={@plan.tunnels} board={board}/></g>
     <g>
       for index, stone in board.stones key index {
         <Millstone index={index} stone={stone} angle={play.angle_of(index)}/>
       }
     </g>
-    if play.remark is some(remark) { <Marks remark={remark} board={board}/> }
+    <g>if play.remark is some(remark) { <Marks remark={remark} board={board}/> }</g>
     for index, stone in board.stones key index { <Handle index={index} stone={stone}/> }
   </svg>
 }

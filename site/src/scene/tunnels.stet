@@ -10,6 +10,13 @@ fn is_open(tunnel: Tunnel, board: Board) -> Bool {
   board.stones.get(tunnel.stone)?.open_tunnels().has(tunnel.side) == true
 }
 
+pub view TunnelPaints() {
+  <radialGradient id="draft">
+    <stop offset="0.2" stop-color="#eefaff"/>
+    <stop offset="1" stop-color="#5fb8f0"/>
+  </radialGradient>
+}
+
 pub view Tunnels(tunnels: [Tunnel], board: Board) {
   <g class="tunnels">
     for layer in Layer.all {
@@ -29,10 +36,6 @@ pub view Tunnels(tunnels: [Tunnel], board: Board) {
 
 // The doorway that a tunnel ends in, which a solid rim hides and a scoop lays bare.
 pub view Mouths(tunnels: [Tunnel], board: Board) {
-  <radialGradient id="draft">
-    <stop offset="0.2" stop-color="#eefaff"/>
-    <stop offset="1" stop-color="#5fb8f0"/>
-  </radialGradient>
   for tunnel in tunnels {
     stone = board.stones.get(tunnel.stone) else continue
     <g

@@ -1,0 +1,117 @@
+// Whole games, judged only by what the page draws and says.
+import random
+import test_tabs { BrowserTab, css, open_blank_tab, open_tab, wait }
+import ./helpers { angles, lamps, make_turns, message, scoops, tally }
+import ./rules/sides { Side }
+import ./words { letter }
+
+with test_tabs
+
+// The numbers in an element's transform, such as 80, 0 and 90 in "translate(80 0) rotate(90)".
+fn placement(tab: BrowserTab, selector: Str) -> List<Int> {
+  transform = tab.attribute(css(selector), "transform") else panic("{selector} isn't placed")
+  parts = transform.replace("(", " ").replace(")", " ").words().list()
+  parts.filter_map(part => part.to_float()?.to_int())
+}
+
+fn placements(tab: BrowserTab, class: Str) -> List<List<Int>> {
+  var found = List<List<Int>>()
+  for number in 1..=tab.count(css(class)) {
+    found.push(placement(tab, "{class}:nth-child({number})"))
+  }
+
+  found
+}
+
+// The stones that are drawn next to this one, with solid rock toward it.
+fn drawn_blockers(tab: BrowserTab, axles: [List<Int>], stone: Int) -> List<Int> {
+  var found = List<Int>()
+  for other, axle in axles {
+    for side in Side.all {
+      faces_it = axles[stone] == [axle[0] + 80 * side.across, axle[1] + 80 * side.down]
+      if faces_it and not scoops(tab, other).has(side) { found.push(other) }
+    }
+  }
+
+  found
+}
+
+// Checks that a tunnel is drawn open exactly if a scoop is drawn over it, and counts those that
+// are.
+fn count_open_mouths(tab: BrowserTab, axles: [List<Int>]) -> Int {
+  var open = 0
+  for i, mouth in placements(tab, ".mouth") {
+    stone = axles.find([mouth[0], mouth[1]]) else panic("a tunnel has no stone")
+    is_bare = scoops(tab, stone).has(Side.all[mouth[2] / 90])
+    expect (tab.count(css(".mouth.open:nth-child({i + 1})")) == 1) == is_bare
+    expect (tab.count(css(".layer-chill .open:nth-child({i + 1})")) == 1) == is_bare
+    if is_bare { open += 1 }
+  }
+
+  open
+}
+
+// Follows the hints to the end, and checks that each brings it one turn nearer.
+fn follow_hints(tab: BrowserTab) -> Int {
+  var counts = List<Int>()
+  while tab.is_visible("Hint") {
+    tab.press("h")
+    advice = message(tab).words().list()
+    counts.push(advice[advice.size - 2].to_int() else panic("the hint has no count"))
+    make_turns(tab, advice[1] + if advice[2] == "clockwise." { ">" } else { "<" })
+  }
+
+  expect counts == List.filled_by(counts.size, i => counts.size - i)
+  expect tab.count(css(".rooms.lit")) == 1
+  counts.size
+}
+
+test "hints alone seal a town, in the number of turns that it gives as the fewest" {
+  set_time_limit(3m)
+  tab = open_tab("/?town={each(1..=20)}")
+  fewest = tally(tab)[2]
+  expect "{follow_hints(tab)}" == fewest and tally(tab)[1] == fewest
+  expect lamps(tab) == "1 of 3 lamps"
+}
+
+test "in aimless play, the marks and tunnels agree with the stones, and hints still lead home" {
+  set_time_limit(3m)
+  town = each(5, 9, 12, 16, 21)
+  tab = open_tab("/?town={town}")
+  axles = placements(tab, ".millstone")
+  var rng = random.new(town)
+  for _ in 0..60 {
+    stone = rng.below(axles.size)
+    blockers = drawn_blockers(tab, axles, stone)
+    before = scoops(tab, stone)
+    make_turns(tab, letter(stone) + if rng.chance(0.5) { ">" } else { "<" })
+    expect placements(tab, ".blocker") == blockers.map(blocker => axles[blocker])
+    expect (scoops(tab, stone) == before) == not blockers.is_empty()
+    expect tally(tab)[0].starts_with("{count_open_mouths(tab, axles)} of ")
+    expect angles(tab).count(angle => angle != 0.0) <= 1
+  }
+
+  expect follow_hints(tab) > 0
+}
+
+test "no series of clicks, keys and reloads breaks the page" {
+  set_time_limit(3m)
+  open_tab("/?town=4").run_random_steps(150)
+}
+
+test "the stones and the buttons are all in view, in any shape of window" {
+  set_time_limit(3m)
+  (width, height) = each((320, 568), (390, 780), (740, 360), (820, 1180), (1280, 650))
+  tab = open_blank_tab()
+  tab.resize(width, height)
+  tab.visit("/?town=17")
+  wait(100ms)
+  panel = tab.bounding_box(css(".panel"))
+  stones = tab.bounding_boxes(css(".handle"))
+  expect stones.all(box => box.width >= 44.0 and not box.overlaps(panel))
+  expect not panel.overlaps(tab.bounding_box(css("h1")))
+  for box in stones + tab.bounding_boxes(css("button")) {
+    expect box.x >= 0.0 and box.x + box.width <= F64(width)
+    expect box.y >= 0.0 and box.y + box.height <= F64(height)
+  }
+}
