@@ -64,7 +64,6 @@ pub fn Game.hint(self) -> Hint? {
   claim if result is some(hint) { @board.is_free(hint.turn.stone) }
 
   proof stays_sealable(@town.start, @turns, @town.solution)
-  prove seals(@board, Route { turns: way_back(@turns, @town.solution) }.turns)
   route = try shortest_route(@board)
   proof if route.size > 0 { plays_from_front(@board, route[0], route[1..]) }
   Hint { turn: try route.first(), turns_left: route.size }

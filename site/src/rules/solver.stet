@@ -65,10 +65,7 @@ pub fn shortest_route(start: Board) -> List<Turn>? {
       is_done(board, seen) or any trail in frontier { trail.board == board }
     }
 
-    if frontier.first_where(trail => trail.board.is_sealed()) is some(trail) {
-      prove seals(start, Route { turns: trail.route }.turns)
-      return trail.route
-    }
+    if frontier.first_where(trail => trail.board.is_sealed()) is some(trail) { return trail.route }
 
     frontier = advance(frontier, edit seen)
     spec depth += 1

@@ -12,7 +12,13 @@ const far_chimneys = chimney_row(seed: 3, gap: 58.0, tallest: 52.0)
 const near_chimneys = chimney_row(seed: 8, gap: 132.0, tallest: 82.0)
 
 // Ovals scattered over an area, as one path.
-fn specks(count: Int, width: F64 = 0.0, height: F64 = 0.0, size: F64 = 1.0, stretch: F64 = 1.0) -> Text {
+fn specks(
+  count: Int,
+  width: F64 = 0.0,
+  height: F64 = 0.0,
+  size: F64 = 1.0,
+  stretch: F64 = 1.0,
+) -> Text {
   var rng = random.new(count)
   var path = ""
   for _ in 0..count {

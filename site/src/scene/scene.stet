@@ -31,7 +31,9 @@ pub view Scene() {
         <Millstone index={index} stone={stone} angle={play.angle_of(index)}/>
       }
     </g>
-    <g>if play.remark is some(remark) { <Marks remark={remark} board={board}/> }</g>
+    <g>
+      if play.remark is some(remark) { <Marks remark={remark} board={board}/> }
+    </g>
     for index, stone in board.stones key index { <Handle index={index} stone={stone}/> }
   </svg>
 }
