@@ -55,7 +55,7 @@ test "a hint is for the position on the screen, and goes when that changes" {
   expect tab.texts(css(".message"))
     == ["Turn B counterclockwise. The shortest way from here takes 2 turns."]
   expect tab.attribute(css(".hint"), "transform") == "translate(80.00 0.00)"
-  expect tab.count(css(".hint .counterclockwise")) == 1
+  expect tab.attribute(css(".hint .arrow"), "transform") == "scale(-1 1)"
   tab.click("Undo")
   expect tab.count(css(".hint")) == 0
   tab.click("Hint")

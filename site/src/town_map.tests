@@ -13,6 +13,7 @@ test "the map lists every named town with its lamps, and goes to the one that's 
   expect tab.texts(css(".total")) == ["2 lamps lit"]
   expect tab.attribute(css(".town:has(.lit) .lamps"), "aria-label") == "2 of 3 lamps"
   expect tab.texts(css(".town:has(.lit) strong")) == ["Doorstep"]
+  expect tab.count(css(".towns:first-of-type .town:nth-child(6) .miniature path")) == 5
   tab.click(css(".town strong", text: "Nine Monks"))
   expect tab.count(css("dialog")) == 0 and tab.count(css(".millstone")) == 9
   expect tally(tab) == ["5 of 6", "0", "29"]

@@ -35,6 +35,8 @@ pub fn refusal(stone: Int, blockers: [Int]) -> Text {
   "Stone {letter(stone)} won't turn. {names} {verb} solid rock in its way."
 }
 
+expect refusal(4, [1, 3]) == "Stone E won't turn. B and D have solid rock in its way."
+
 pub fn advice(hint: Hint) -> Text {
   left = hint.turns_left.with_noun("turn", "turns")
   "Turn {letter(hint.turn.stone)} {hint.turn.way.name}. The shortest way from here takes {left}."

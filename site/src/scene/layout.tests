@@ -1,4 +1,4 @@
-import ../rules/places
+import ../rules/atlas
 import ../rules/sketch
 
 test "a tunnel under the stones goes round them to the surface" {
@@ -11,7 +11,7 @@ test "a tunnel under the stones goes round them to the surface" {
 }
 
 test "in every town, each tunnel climbs from its own stone to the surface and meets no other stone" {
-  board = places.named[each(0..places.named.size)].start
+  board = atlas.place(each(1..=50)).start
   layout = Layout.of(board)
   expect layout.tunnels.size == board.stones.sum(stone => stone.tunnels.list().size)
   for tunnel in layout.tunnels {

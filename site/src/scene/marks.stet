@@ -39,7 +39,7 @@ view Blocker(blocker: Stone, blocked: Stone) {
 }
 
 view TurnArrow(way: Way) {
-  <g class="arrow {way.name}" transform="scale({way.sign} 1)">
+  <g class="arrow" transform="scale({way.sign} 1)">
     <g class="circling">
       <path class="shaft" d="M -19.7 7.2 A 21 21 0 1 1 21 0"/>
       <path class="head" d="M 13 -2 H 29 L 20 11 Z"/>
