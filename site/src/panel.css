@@ -22,6 +22,7 @@ h2 small { display: block; margin-bottom: 0.3em; font: 500 0.75rem var(--font-sa
 .praise { color: #ffd27d }
 .advice { color: #8af0b8 }
 .how { margin: 0; font-size: 0.8rem; color: var(--faded) }
+.how.done { visibility: hidden }
 .buttons { display: flex; gap: 0.5rem }
 .buttons button { flex: 1; min-height: 2.75rem; padding-inline: 0.5rem }
 

@@ -12,7 +12,7 @@ pub view Panel() {
     </div>
     <Tally/>
     <Message/>
-    <p class="how" class.needed={play.number == 1}>
+    <p class="how" class.needed={play.number == 1} class.done={play.is_sealed}>
       "Drag a stone round, or tap its left or right side."
     </p>
     <div class="buttons">

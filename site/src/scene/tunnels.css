@@ -3,8 +3,7 @@
 .layer-wall { stroke: #86604a; stroke-width: 32 }
 .layer-hollow { stroke: #1b1216; stroke-width: 26 }
 .layer-steps { stroke: #2a1d20; stroke-width: 26; stroke-dasharray: 2.5 7.5 }
-.layer-chill { stroke: #27517f; stroke-width: 26 }
-.layer-shine { stroke: #3d7db8; stroke-width: 15; opacity: 0.35 }
+.layer-chill { stroke: #2a5888; stroke-width: 26 }
 
 /* Each pattern of dashes is 120 long, so that the animation loops without a jump. */
 .layer-gust, .layer-breeze, .layer-snow { stroke: #bfe8ff; stroke-linecap: round }
@@ -12,18 +11,18 @@
 .layer-breeze { stroke-width: 1.3; stroke-dasharray: 18 47 24 31; translate: 6px 6px; --lap: 1.9s }
 .layer-snow { stroke-width: 3; stroke-dasharray: 0 33 0 52 0 35; --lap: 2.4s }
 
-:is(.layer-chill, .layer-shine, .layer-gust, .layer-breeze, .layer-snow) path, .threshold {
+:is(.layer-chill, .layer-gust, .layer-breeze, .layer-snow) path, .threshold {
   transition: opacity 0.4s;
 }
 
-:is(.layer-chill, .layer-shine, .layer-gust, .layer-breeze, .layer-snow) path:not(.open),
+:is(.layer-chill, .layer-gust, .layer-breeze, .layer-snow) path:not(.open),
 .mouth:not(.open) .threshold {
   opacity: 0;
 }
 
 .mound { fill: #86604a }
 .gateway { fill: #1b1216; transition: fill 0.4s }
-.gateway.open, .threshold { fill: #27517f }
+.gateway.open, .threshold { fill: #2a5888 }
 .jamb { fill: #f0a93b; stroke: #2a1a14; transition: fill 0.4s }
 .open .jamb { fill: #8fd3ff }
 

@@ -4,7 +4,7 @@ import ./layout { Tunnel }
 import ./shapes { Point }
 
 // Each layer is drawn for all the tunnels before the next, so that they join without a seam.
-type Layer = rubble | wall | hollow | steps | chill | shine | gust | breeze | snow
+type Layer = rubble | wall | hollow | steps | chill | gust | breeze | snow
 
 fn is_open(tunnel: Tunnel, board: Board) -> Bool {
   board.stones.get(tunnel.stone)?.open_tunnels().has(tunnel.side) == true
