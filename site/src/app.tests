@@ -42,6 +42,9 @@ test "a refused turn marks its blocker until a stone turns, and isn't counted" {
   tab.press_in("Stone A", "right")
   expect tab.texts(css(".message")) == ["Stone A won't turn. B has solid rock in its way."]
   expect tab.attribute(css(".blocker"), "transform") == "translate(80.00 0.00)"
+
+  // The cross is on B's west side, toward A.
+  expect tab.attribute(css(".blocker g"), "transform") == "rotate(270)"
   expect tally(tab) == ["1 of 1", "0", "2"]
   tab.press_in("Stone B", "right")
   expect tab.count(css(".blocker")) == 0 and tally(tab) == ["1 of 1", "1", "2"]

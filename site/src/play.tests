@@ -50,6 +50,16 @@ test "Undo takes back a Restart, until another turn is made" {
   expect scoops(tab, 1) == [:south] and tab.is_disabled("Undo")
 }
 
+test "a hint that's taken after a Restart still counts when the Restart is undone" {
+  tab = open_tab("/")
+  make_turns(tab, "B>")
+  tab.click("Restart")
+  tab.click("Hint")
+  tab.click("Undo")
+  make_turns(tab, "A>")
+  expect lamps(tab) == "1 of 3 lamps"
+}
+
 test "a Restart can't be undone into another town" {
   tab = open_tab("/")
   make_turns(tab, "B> A>")
