@@ -7,6 +7,13 @@ import ./words { letter }
 
 with test_tabs
 
+// Sound needs a real browser, in which whole games are slow to play.
+fn open_muted(town: Int) -> BrowserTab {
+  tab = open_tab("/?town={town}")
+  tab.click("Sound")
+  tab
+}
+
 // The numbers in an element's transform, such as 80, 0 and 90 in "translate(80 0) rotate(90)".
 fn placement(tab: BrowserTab, selector: Str) -> List<Int> {
   transform = tab.attribute(css(selector), "transform") else panic("{selector} isn't placed")
@@ -68,7 +75,7 @@ fn follow_hints(tab: BrowserTab) -> Int {
 
 test "hints alone seal a town, in the number of turns that it gives as the fewest" {
   set_time_limit(3m)
-  tab = open_tab("/?town={each(1..=20)}")
+  tab = open_muted(each(1..=20))
   fewest = tally(tab)[2]
   expect "{follow_hints(tab)}" == fewest and tally(tab)[1] == fewest
   expect lamps(tab) == "1 of 3 lamps"
@@ -77,7 +84,7 @@ test "hints alone seal a town, in the number of turns that it gives as the fewes
 test "in aimless play, the marks and tunnels agree with the stones, and hints still lead home" {
   set_time_limit(3m)
   town = each(5, 9, 12, 16, 21)
-  tab = open_tab("/?town={town}")
+  tab = open_muted(town)
   axles = placements(tab, ".millstone")
   var rng = random.new(town)
   for _ in 0..60 {
