@@ -44,13 +44,12 @@ view Onward() {
 }
 
 view Tally() {
-  stones = play.game.board.stones
-  open = stones.sum(stone => stone.open_tunnels().size)
+  open = play.game.board.open_tunnel_count()
 
   <dl class="tally">
     <div class.windy={open > 0}>
       <dt>"Tunnels open"</dt>
-      <dd>"{open} of {stones.sum(stone => stone.tunnels.list().size)}"</dd>
+      <dd>"{open} of {play.game.board.tunnels().size}"</dd>
     </div>
     <div><dt>"Turns"</dt><dd>{play.game.turns.size}</dd></div>
     <div><dt>"Fewest"</dt><dd>{play.game.town.fewest_turns()}</dd></div>

@@ -46,7 +46,16 @@ fn collide(a: Stone, b: Stone) -> Bool {
 
 pub fn Stone.turned(self, way: Way) -> Stone { Stone { ..self, scoops: @scoops.turned(way) } }
 
-pub fn Stone.open_tunnels(self) -> List<Side> { @tunnels.list().filter(side => @scoops.has(side)) }
+// The tunnels that a scoop lays bare, each once. These are the ones that the wind blows down.
+pub fn Stone.open_tunnels(self) -> List<Side> {
+  claim every side: Side {
+    result.has(side) == (@tunnels.has(side) and @scoops.has(side))
+  }
+
+  claim result.size == Side.all.count(side => @tunnels.has(side) and @scoops.has(side))
+
+  @tunnels.list().filter(side => @scoops.has(side))
+}
 
 pub fn Turn.reversed(self) -> Turn { Turn { ..self, way: @way.reversed() } }
 
@@ -119,7 +128,37 @@ pub fn Board.is_sealed(self) -> Bool {
     }
   }
 
+  // The lamps never burn while the wind gets in, and never stay out once it doesn't.
+  claim result == every stone in @stones { stone.open_tunnels().is_empty() }
+
   not @stones.any(stone => stone.scoops.meets(stone.tunnels))
+}
+
+// Each tunnel, as the stone that it opens under and the side that it's on.
+pub fn Board.tunnels(self) -> List<(Int, Side)> {
+  claim every stone: Int {
+    every side: Side {
+      result.has((stone, side)) == (0 <= stone < @stones.size and @stones[stone].tunnels.has(side))
+    }
+  }
+
+  claim result.size == @stones.sum(stone => Side.all.count(side => stone.tunnels.has(side)))
+
+  var found = List<(Int, Side)>()
+  for index, stone in @stones {
+    for side in stone.tunnels.list() { found.push((index, side)) }
+  }
+
+  found
+}
+
+pub fn Board.open_tunnel_count(self) -> Int {
+  claim result == @stones.sum(
+    stone => Side.all.count(side => stone.tunnels.has(side) and stone.scoops.has(side))
+  )
+  claim (result == 0) == @is_sealed()
+
+  @stones.sum(stone => stone.open_tunnels().size)
 }
 
 // A stone can always be turned straight back.

@@ -32,3 +32,10 @@ test "a board is sealed once no scoop faces a tunnel" {
   expect not board(["", "o╶ ╶o"]).is_sealed()
   expect board(["", "o╶ ╷o"]).is_sealed()
 }
+
+test "a stone with two tunnels counts each of them" {
+  pair = board([".o", "o┘ ┐o"])
+  expect pair.stones[0].open_tunnels() == [:north, :west] and pair.stones[1].open_tunnels() == []
+  expect pair.open_tunnel_count() == 2
+  expect pair.tunnels() == [(0, :north), (0, :west), (1, :east)]
+}

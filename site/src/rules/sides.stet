@@ -52,7 +52,13 @@ pub fn Sides.of(sides: [Side]) -> Sides {
 
 pub fn Sides.has(self, side: Side) -> Bool { (@bits & side.bit) != 0 }
 
-pub fn Sides.list(self) -> List<Side> { Side.all.filter(side => @has(side)) }
+pub fn Sides.list(self) -> List<Side> {
+  claim every side: Side {
+    result.count(it => it == side) == if @has(side) { 1 } else { 0 }
+  }
+
+  Side.all.filter(side => @has(side))
+}
 
 pub fn Sides.meets(self, other: Sides) -> Bool {
   claim result == any side: Side { @has(side) and other.has(side) }

@@ -21,6 +21,9 @@ fn Square.step(self, side: Side) -> Square {
 }
 
 pub fn Layout.of(board: Board) -> Layout {
+  // No tunnel is left out of the drawing, to keep the lamps out unseen, and none is made up.
+  claim result.tunnels.map(tunnel => (tunnel.stone, tunnel.side)) == board.tunnels()
+
   squares = board.stones.map(stone => Square { column: stone.cell.column, row: stone.cell.row })
   corner = Square {
     column: squares.map(it => it.column).max() else 0,
@@ -29,18 +32,19 @@ pub fn Layout.of(board: Board) -> Layout {
 
   ways_up = ways_to_surface(squares, corner)
   var tunnels = List<Tunnel>()
-  for index, stone in board.stones {
-    for side in stone.tunnels.list() {
-      rim = shapes.center(stone.cell).plus(shapes.polar(shapes.radius, shapes.bearing(side)))
-      course = [rim] + climb(squares[index].step(side), ways_up, corner)
-      tunnels.push(Tunnel { id: tunnels.size, stone: index, side, course })
-    }
+  for (stone, side) in board.tunnels() {
+    axle = shapes.center(board.stones[stone].cell)
+    rim = axle.plus(shapes.polar(shapes.radius, shapes.bearing(side)))
+    course = [rim] + climb(squares[stone].step(side), ways_up, corner)
+    tunnels.push(Tunnel { id: tunnels.size, stone, side, course })
   }
 
   fit(tunnels, corner)
 }
 
 fn fit(tunnels: [Tunnel], corner: Square) -> Layout {
+  claim identical(result.tunnels, tunnels)
+
   points = tunnels.flat_map(tunnel => tunnel.course)
   middle = F64(corner.column) * shapes.spacing / 2.0
   var reach = middle + shapes.radius
@@ -103,6 +107,17 @@ fn bend_in(square: Square, corner: Square) -> Point {
 
 fn outward(position: Int, last: Int) -> F64 {
   if position < 0 { -1.0 } else if position > last { 1.0 } else { 0.0 }
+}
+
+// Whether the wind is drawn in it.
+pub fn Tunnel.is_open(self, board: Board) -> Bool {
+  claim result
+    == (board.stones.get(@stone) is some(stone)
+      and stone.tunnels.has(@side)
+      and stone.scoops.has(@side))
+  claim if board.is_sealed() { not result }
+
+  board.stones.get(@stone)?.open_tunnels().has(@side) == true
 }
 
 pub fn Tunnel.entrance(self) -> Point { @course[@course.size - 1] }

@@ -6,10 +6,6 @@ import ./shapes { Point }
 // Each layer is drawn for all the tunnels before the next, so that they join without a seam.
 type Layer = rubble | wall | hollow | steps | chill | gust | breeze | snow
 
-fn is_open(tunnel: Tunnel, board: Board) -> Bool {
-  board.stones.get(tunnel.stone)?.open_tunnels().has(tunnel.side) == true
-}
-
 pub view TunnelPaints() {
   <radialGradient id="draft">
     <stop offset="0.2" stop-color="#eefaff"/>
@@ -22,13 +18,13 @@ pub view Tunnels(tunnels: [Tunnel], board: Board) {
     for layer in Layer.all {
       <g class="layer-{layer.name}">
         for tunnel in tunnels {
-          <path class.open={is_open(tunnel, board)} d={tunnel.path()}/>
+          <path class.open={tunnel.is_open(board)} d={tunnel.path()}/>
         }
       </g>
     }
     for tunnel in tunnels {
       is_windy =
-        tunnels.any(other => other.entrance() == tunnel.entrance() and is_open(other, board))
+        tunnels.any(other => other.entrance() == tunnel.entrance() and other.is_open(board))
       <Entrance at={tunnel.entrance()} is_windy={is_windy}/>
     }
   </g>
@@ -40,7 +36,7 @@ pub view Mouths(tunnels: [Tunnel], board: Board) {
     stone = board.stones.get(tunnel.stone) else continue
     <g
       class="mouth"
-      class.open={is_open(tunnel, board)}
+      class.open={tunnel.is_open(board)}
       transform="translate({shapes.center(stone.cell).svg()}) rotate({shapes.bearing(tunnel.side)})"
     >
       <path
