@@ -41,10 +41,26 @@ pub fn Stone.juts_into(self, cell: Cell) -> Bool {
 }
 
 fn collide(a: Stone, b: Stone) -> Bool {
+  // The board's claim rests on this function, so here is what it means in cells and scoops alone.
+  spec across = Int(b.cell.column) - a.cell.column
+  spec down = Int(b.cell.row) - a.cell.row
+  claim result
+    == ((across == 0 and down == 0) or any side: Side {
+      across == side.across
+        and down == side.down
+        and not a.scoops.has(side)
+        and not b.scoops.has(side.opposite())
+    })
+
   a.cell == b.cell or (a.juts_into(b.cell) and b.juts_into(a.cell))
 }
 
-pub fn Stone.turned(self, way: Way) -> Stone { Stone { ..self, scoops: @scoops.turned(way) } }
+pub fn Stone.turned(self, way: Way) -> Stone {
+  claim result.cell == @cell and result.tunnels == @tunnels
+  claim every side: Side { result.scoops.has(side.turned(way)) == @scoops.has(side) }
+
+  Stone { ..self, scoops: @scoops.turned(way) }
+}
 
 // The tunnels that a scoop lays bare, each once. These are the ones that the wind blows down.
 pub fn Stone.open_tunnels(self) -> List<Side> {
@@ -62,6 +78,9 @@ pub fn Turn.reversed(self) -> Turn { Turn { ..self, way: @way.reversed() } }
 // Returns none if two of the stones would take up the same space.
 pub fn Board.of(stones: [Stone]) -> Board? {
   claim if result is some(board) { board.stones == stones }
+  claim (result is none) == any i, a in stones {
+    any j, b in stones { i != j and collide(a, b) }
+  }
 
   for i, a in stones {
     for j, b in stones {
@@ -95,6 +114,11 @@ pub fn Board.blockers(self, stone: Int) -> List<Int> {
 
 // Whether there is such a stone, and every neighbor faces it with a scoop.
 pub fn Board.is_free(self, stone: Int) -> Bool {
+  claim result
+    == (0 <= stone < @stones.size and every other in @stones {
+      if other.cell.side_toward(@stones[stone].cell) is some(side) { other.scoops.has(side) }
+    })
+
   cell = @stones.get(stone)?.cell else return false
   not @stones.any(other => other.juts_into(cell))
 }

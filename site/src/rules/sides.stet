@@ -27,6 +27,10 @@ pub fn Side.opposite(self) -> Side {
 }
 
 pub fn Side.turned(self, way: Way) -> Side {
+  // It's a quarter of a circle. On the screen, clockwise takes a step across to a step down.
+  claim if way == :clockwise { result.across == -@down and result.down == @across }
+  claim if way == :counterclockwise { result.across == @down and result.down == -@across }
+
   match (self, way) {
     (:west, :clockwise) | (:east, :counterclockwise) => :north
     (:north, :clockwise) | (:south, :counterclockwise) => :east

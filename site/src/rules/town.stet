@@ -1,6 +1,6 @@
 // A puzzle to play. There's no way to make a town that can't be sealed.
 import ./board { Board, Turn }
-import ./solver { can_be_sealed, is_shortest, shortest_route }
+import ./solver { can_be_sealed, is_shortest, seals, shortest_route }
 
 pub type Town { pub readonly start: Board, pub readonly solution: List<Turn> }
   // Every town can be sealed from its starting position, and none begins sealed.
@@ -15,4 +15,11 @@ pub fn Town.of(start: Board) -> Town? {
   Town { start, solution: try shortest_route(start) }
 }
 
-pub fn Town.fewest_turns(self) -> Int { @solution.size }
+pub fn Town.fewest_turns(self) -> Int {
+  claim any route: List<Turn> { route.size == result and seals(@start, route) }
+  claim every route: List<Turn> {
+    if seals(@start, route) { route.size >= result }
+  }
+
+  @solution.size
+}

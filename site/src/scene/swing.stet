@@ -14,7 +14,10 @@ pub data Swing { stone: Int, angle: F64 = 0.0, speed: F64 = 0.0 }
 // The angle at which to draw a stone.
 pub fn angle_of(stone: Int, swing: Swing?, board: Board) -> F64 {
   claim if swing?.stone != stone { result == 0.0 }
-  claim if not board.is_free(stone) { -slack <= result <= slack }
+  claim if not board.is_free(stone) { -2.0 <= result <= 2.0 }
+  claim if swing is some(moving) and moving.stone == stone and board.is_free(stone) {
+    identical(result, moving.angle)
+  }
 
   if swing is not some(moving) or moving.stone != stone { return 0.0 }
   if board.is_free(stone) or -slack <= moving.angle <= slack { return moving.angle }
