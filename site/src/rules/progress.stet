@@ -24,16 +24,19 @@ Progress is Json
 // One lamp is for sealing the town, two for doing it unaided, and three for wasting no turn either.
 pub fn lamps_for(game: Game, is_hinted: Bool) -> Lamps {
   claim (result > 0) == game.board.is_sealed()
-  claim if is_hinted { result <= 1 }
-  claim (result == most_lamps)
-    == (not is_hinted and solver.is_shortest(game.town.start, game.turns))
+  claim (result > 1) == (game.board.is_sealed() and not is_hinted)
+  claim (result == 3) == (not is_hinted and solver.is_shortest(game.town.start, game.turns))
 
   if not game.board.is_sealed() { return 0 }
   if is_hinted { return 1 }
   if game.turns.size > game.town.fewest_turns() { 2 } else { 3 }
 }
 
-pub fn Progress.lamps_in(self, town: Int) -> Lamps { @lamps.get(town) else 0 }
+pub fn Progress.lamps_in(self, town: Int) -> Lamps {
+  claim if @lamps.has(town) { @lamps.get(town) == result } else { result == 0 }
+
+  @lamps.get(town) else 0
+}
 
 pub fn Progress.all_lamps(self) -> Int { @lamps.values().sum(lamps => Int(lamps)) }
 
@@ -49,6 +52,7 @@ pub fn Progress.record(edit self, town: Int, attempt: Attempt, earned: Lamps) {
   // Lamps that have been earned are never lost.
   claim @lamps_in(town) == max(old @lamps_in(town), earned)
   claim every other: Int { other == town or @lamps_in(other) == old @lamps_in(other) }
+  claim @all_lamps() == old @all_lamps() + @lamps_in(town) - old @lamps_in(town)
 
   @town = town
   @attempts[town] = attempt
