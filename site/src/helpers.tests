@@ -1,6 +1,18 @@
-// Ways to read the drawing back.
-import test_tabs { BrowserTab, css }
+// Ways to play the page, and to read the drawing back.
+import test_tabs { BrowserTab, css, open_tab }
 import ./rules/sides { Side }
+
+// Sound needs a real browser, in which whole games are slow to play.
+pub fn open_muted(town: Int) -> BrowserTab {
+  tab = open_tab("/?town={town}")
+  tab.click("Sound")
+  tab
+}
+
+pub fn choose_town(tab: BrowserTab, name: Str) {
+  tab.click("Towns")
+  tab.click(css(".town strong", text: name))
+}
 
 // The angle from its notch at which each stone is drawn.
 pub fn angles(tab: BrowserTab) -> List<F64> {
@@ -21,6 +33,10 @@ pub fn scoops(tab: BrowserTab, stone: Int) -> List<Side> {
   outline = tab.attribute(css(".millstone:nth-child({stone + 1}) .face"), "d") else ""
   arcs = outline.split('A').list()
   Side.all.filter(side => arcs[1 + 2 * Int(side)].starts_with(" 52"))
+}
+
+pub fn position(tab: BrowserTab) -> List<List<Side>> {
+  List.filled_by(tab.count(css(".millstone")), stone => scoops(tab, stone))
 }
 
 // Makes turns by the keyboard. "B> A<" turns B clockwise, and then A counterclockwise.

@@ -1,18 +1,11 @@
 // Whole games, judged only by what the page draws and says.
 import random
 import test_tabs { BrowserTab, css, open_blank_tab, open_tab, wait }
-import ./helpers { angles, lamps, make_turns, message, scoops, tally }
+import ./helpers { angles, lamps, make_turns, message, open_muted, scoops, tally }
 import ./rules/sides { Side }
 import ./words { letter }
 
 with test_tabs
-
-// Sound needs a real browser, in which whole games are slow to play.
-fn open_muted(town: Int) -> BrowserTab {
-  tab = open_tab("/?town={town}")
-  tab.click("Sound")
-  tab
-}
 
 // The numbers in an element's transform, such as 80, 0 and 90 in "translate(80 0) rotate(90)".
 fn placement(tab: BrowserTab, selector: Str) -> List<Int> {

@@ -33,7 +33,7 @@ pub live lamps_earned = progress.lamps_for(@game, @is_hinted)
 pub live can_undo = not @game.turns.is_empty() or @abandoned is not none
 pub live can_restart = not @game.turns.is_empty() or @is_hinted
 
-fn attempt_in(town: Int) -> Attempt { @saved.value.attempts.get(town) else Attempt {} }
+fn attempt_in(town: Int) -> Attempt { @saved.value.attempt_in(town) }
 
 // A link to a town comes before the one that was played last.
 fn first_number() -> Int {
@@ -66,7 +66,7 @@ fn save() {
   @saved.change(it => it.record(town, attempt, earned))
 }
 
-fn current_attempt() -> Attempt { Attempt { turns: @game.turns, is_hinted: @is_hinted } }
+fn current_attempt() -> Attempt { Attempt.of(@game, @is_hinted) }
 
 pub fn angle_of(stone: Int) -> F64 { swing.angle_of(stone, motion.moving, @game.board) }
 

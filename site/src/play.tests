@@ -1,6 +1,7 @@
 import json
-import test_tabs { css, open_tab }
-import ./helpers { lamps, make_turns, message, scoops, tally }
+import test_tabs { css, open_blank_tab, open_tab }
+import ./helpers { choose_town, lamps, make_turns, message, open_muted, position, scoops, tally }
+import ./words { letter }
 
 with test_tabs
 
@@ -36,6 +37,36 @@ test "a reload keeps the town, the position, the turns to undo, and that a hint 
   expect tab.has_text(css("h2"), "Three Sisters") and scoops(tab, 0) == [:east, :south]
   tab.click("Undo")
   expect scoops(tab, 0) == [:south, :west] and tally(tab) == ["3 of 3", "0", "4"]
+}
+
+test "a long game comes back whole, after a reload and after a visit to another town" {
+  set_time_limit(2m)
+  tab = open_muted(18)
+  solution = atlas.place(18).town().solution
+  moves = solution.map(turn => letter(turn.stone) + if turn.way == :clockwise { ">" } else { "<" })
+  make_turns(tab, moves[..49].join(" "))
+  left = position(tab)
+  tab.reload()
+  expect position(tab) == left and tally(tab)[1] == "49"
+  choose_town(tab, "Doorstep")
+  choose_town(tab, "Deep Well")
+  expect position(tab) == left and tally(tab)[1] == "49"
+  make_turns(tab, moves[49])
+  expect lamps(tab) == "3 of 3 lamps"
+}
+
+// It's written out, so that a change to the key or the format can't go unnoticed.
+test "a save from the first release is still read" {
+  tab = open_blank_tab()
+  turns = `[{"stone":1,"way":"counterclockwise"},{"stone":1,"way":"counterclockwise"}]`
+  attempts = `[[1,{"turns":` + turns + `,"is_hinted":true}]]`
+  tab.store(:local, "progress", `{"town":2,"attempts":` + attempts + `,"lamps":[[2,3]]}`)
+  tab.visit("/")
+  expect tab.has_text(css("h2"), "Three Sisters") and lamps(tab) == "3 of 3 lamps"
+  choose_town(tab, "Doorstep")
+  expect position(tab) == [[:east, :west], [:north]]
+  make_turns(tab, "B< A>")
+  expect message(tab) == "Sealed in 4 turns. Do it without a hint to earn a second lamp."
 }
 
 test "Undo takes back a Restart, until another turn is made" {

@@ -6,6 +6,18 @@ import ./town { Town }
 pub type Game { pub readonly town: Town, pub readonly board: Board, pub readonly turns: List<Turn> }
   // Stones only ever get where they are by the turns that were counted.
   claim @board == played(@town.start, @turns)
+  // No turn is counted that was refused, or that came after the town was sealed.
+  claim are_allowed(@town.start, @turns)
+
+pub spec fn is_allowed(board: Board, turn: Turn) -> Bool {
+  board.is_free(turn.stone) and not board.is_sealed()
+}
+
+pub spec fn are_allowed(start: Board, turns: [Turn]) -> Bool {
+  last = turns.last() else return true
+  earlier = turns[..turns.size - 1]
+  are_allowed(start, earlier) and is_allowed(played(start, earlier), last)
+}
 
 pub type Outcome = turned | blocked(by: List<Int>) | already_sealed
 

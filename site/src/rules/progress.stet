@@ -1,8 +1,8 @@
 // What's remembered between visits. Towns are known by their numbers, which start at 1.
 import json { Json }
-import ./board { Turn }
-import ./game { Game }
-import ./solver
+import ./board { Board, Turn }
+import ./game { Game, are_allowed, is_allowed }
+import ./solver { played }
 import ./town { Town }
 
 pub const most_lamps = 3
@@ -40,6 +40,8 @@ pub fn Progress.lamps_in(self, town: Int) -> Lamps {
 
 pub fn Progress.all_lamps(self) -> Int { @lamps.values().sum(lamps => Int(lamps)) }
 
+pub fn Progress.attempt_in(self, town: Int) -> Attempt { @attempts.get(town) else Attempt {} }
+
 pub fn Progress.visited(self) -> List<Int> { @attempts.keys().sorted() }
 
 pub fn Progress.first_unvisited(self, from: Int) -> Int {
@@ -54,19 +56,57 @@ pub fn Progress.record(edit self, town: Int, attempt: Attempt, earned: Lamps) {
   claim every other: Int { other == town or @lamps_in(other) == old @lamps_in(other) }
   claim @all_lamps() == old @all_lamps() + @lamps_in(town) - old @lamps_in(town)
 
+  // Playing in one town leaves the position in every other as it was.
+  claim @town == town and @attempt_in(town) == attempt
+  claim every other: Int {
+    other == town or @attempts.get(other) == old @attempts.get(other)
+  }
+
   @town = town
   @attempts[town] = attempt
   if earned > @lamps_in(town) { @lamps[town] = earned }
 }
 
+pub fn Attempt.of(game: Game, is_hinted: Bool) -> Attempt {
+  Attempt { turns: game.turns, is_hinted }
+}
+
 // Plays the saved turns again. Any that the rules refuse are left out.
 pub fn Attempt.replay(self, town: Town) -> Game {
-  claim result.town == town
+  claim never panics
+  claim result.town == town and result.turns == without_refused(town.start, @turns)
 
   var game = Game(town)
-  for turn in @turns {
+  for at, turn in @turns {
+    invariant game.town == town and game.turns == without_refused(town.start, @turns[..at])
+
     if game.board.is_free(turn.stone) { _ = game.turn(turn) }
   }
 
   game
+}
+
+// The turns that the rules allow, when these are tried in order.
+spec fn without_refused(start: Board, turns: [Turn]) -> [Turn] {
+  claim if are_allowed(start, turns) { result == turns }
+
+  last = turns.last() else return []
+  kept = without_refused(start, turns[..turns.size - 1])
+  if is_allowed(played(start, kept), last) { kept + [last] } else { kept }
+}
+
+// However long a game is, it comes back just as it was left.
+pub proof fn comes_back(before: Progress, town: Int, game: Game, is_hinted: Bool, earned: Lamps) {
+  spec attempt = recorded(before, town, Attempt.of(game, is_hinted), earned).attempt_in(town)
+  claim attempt.replay(game.town) == game and attempt.is_hinted == is_hinted
+}
+
+fn recorded(take progress: Progress, town: Int, attempt: Attempt, earned: Lamps) -> Progress {
+  progress.record(town, attempt, earned)
+  progress
+}
+
+// The browser keeps it as JSON, which loses nothing.
+pub proof fn reads_back(progress: Progress) {
+  claim json.try_decode<Progress>(json.encode(progress)) == progress
 }
