@@ -1,6 +1,9 @@
 // Ways to play the page, and to read the drawing back.
 import test_tabs { BrowserTab, css, open_tab }
+import ./rules/board { Turn }
 import ./rules/sides { Side }
+import ./scene/shapes { Point }
+import ./words { letter }
 
 // Sound needs a real browser, in which whole games are slow to play.
 pub fn open_muted(town: Int) -> BrowserTab {
@@ -44,6 +47,29 @@ pub fn make_turns(tab: BrowserTab, turns: Str) {
   for turn in turns.words() {
     tab.press_in("Stone {turn[..1]}", if turn.ends_with(">") { "right" } else { "left" })
   }
+}
+
+// The turns as `make_turns` takes them.
+pub fn spelled(turns: [Turn]) -> Text {
+  turns.map(turn => letter(turn.stone) + if turn.way == :clockwise { ">" } else { "<" }).join(" ")
+}
+
+// A point on a stone's face, measured from the corner of its box.
+pub fn on_face(tab: BrowserTab, stone: Str, bearing: F64) -> Point {
+  half = tab.bounding_box(stone).width / 2.0
+  Point { x: half, y: half }.plus(shapes.polar(half * 0.45, bearing))
+}
+
+pub fn point(tab: BrowserTab, stone: Str, bearing: F64) {
+  at = on_face(tab, stone, bearing)
+  tab.point_at(stone, at.x, at.y)
+}
+
+// Presses at the top of the stone and goes round, but doesn't let go.
+pub fn drag_round(tab: BrowserTab, stone: Str, degrees: F64) {
+  point(tab, stone, 0.0)
+  tab.pointer_down()
+  for step in 1..=6 { point(tab, stone, degrees * F64(step) / 6.0) }
 }
 
 pub fn message(tab: BrowserTab) -> Text { tab.texts(css(".message")).join("") }

@@ -1,7 +1,8 @@
 import json
 import test_tabs { css, open_blank_tab, open_tab }
-import ./helpers { choose_town, lamps, make_turns, message, open_muted, position, scoops, tally }
-import ./words { letter }
+import ./helpers {
+  choose_town, lamps, make_turns, message, open_muted, position, scoops, spelled, tally,
+}
 
 with test_tabs
 
@@ -43,15 +44,14 @@ test "a long game comes back whole, after a reload and after a visit to another 
   set_time_limit(2m)
   tab = open_muted(18)
   solution = atlas.place(18).town().solution
-  moves = solution.map(turn => letter(turn.stone) + if turn.way == :clockwise { ">" } else { "<" })
-  make_turns(tab, moves[..49].join(" "))
+  make_turns(tab, spelled(solution[..49]))
   left = position(tab)
   tab.reload()
   expect position(tab) == left and tally(tab)[1] == "49"
   choose_town(tab, "Doorstep")
   choose_town(tab, "Deep Well")
   expect position(tab) == left and tally(tab)[1] == "49"
-  make_turns(tab, moves[49])
+  make_turns(tab, spelled(solution[49..]))
   expect lamps(tab) == "3 of 3 lamps"
 }
 

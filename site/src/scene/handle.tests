@@ -1,26 +1,8 @@
 // These play the first town, in which B is free, and blocks A until its scoop faces west.
 import test_tabs { BrowserTab, css, open_blank_tab, open_tab, wait }
-import ../helpers { angles, scoops, tally }
+import ../helpers { angles, drag_round, on_face, point, scoops, tally }
 
 with test_tabs
-
-// A point on a stone's face, measured from the corner of its box.
-fn on_face(tab: BrowserTab, stone: Str, bearing: F64) -> Point {
-  half = tab.bounding_box(stone).width / 2.0
-  Point { x: half, y: half }.plus(shapes.polar(half * 0.45, bearing))
-}
-
-fn point(tab: BrowserTab, stone: Str, bearing: F64) {
-  at = on_face(tab, stone, bearing)
-  tab.point_at(stone, at.x, at.y)
-}
-
-// Presses at the top of the stone and goes round, but doesn't let go.
-fn drag_round(tab: BrowserTab, stone: Str, degrees: F64) {
-  point(tab, stone, 0.0)
-  tab.pointer_down()
-  for step in 1..=6 { point(tab, stone, degrees * F64(step) / 6.0) }
-}
 
 fn click_at(tab: BrowserTab, stone: Str, bearing: F64) {
   point(tab, stone, bearing)
