@@ -48,6 +48,10 @@ pub fn Color.is_stone(self) -> Bool { @red > @green > @blue and @green > 120 and
 
 pub fn Color.is_wind(self) -> Bool { @blue > @red + 10 and @blue > @green and @blue > 110 }
 
+pub fn Color.is_warning(self) -> Bool { @red > 180 and @green < 90 and @blue < 90 }
+
+pub fn Color.is_arrow(self) -> Bool { @green > @red + 60 and @green < 150 }
+
 // A picture, and where the stones are in it.
 pub data Sight { picture: Picture, axles: List<Point>, scale: F64 }
 
@@ -67,6 +71,17 @@ pub fn Sight.at(self, stone: Int, reach: F64, bearing: F64) -> Color {
 // Where a pixel is from a stone's axle, in the units of the drawing.
 pub fn Sight.from_axle(self, stone: Int, pixel: Point) -> Point {
   Point { x: (pixel.x - @axles[stone].x) / @scale, y: (pixel.y - @axles[stone].y) / @scale }
+}
+
+// How much redder and less green a stone's face has become since an earlier picture, on average.
+pub fn Sight.reddening(self, earlier: Sight, stone: Int) -> Int {
+  var total = 0
+  for bearing in 0..360 by 10 {
+    (was, now) = (earlier.at(stone, 17.0, F64(bearing)), @at(stone, 17.0, F64(bearing)))
+    total += (now.red - now.green) - (was.red - was.green)
+  }
+
+  total / 36
 }
 
 pub fn distance(a: Point, b: Point) -> F64 { (a.x - b.x).hypot(a.y - b.y) }
