@@ -9,6 +9,9 @@ import ./scene/scene { Scene }
 import ./sound
 import ./town_map { TownMap }
 
+// No handler writes the saved progress but through `save`, which records one attempt.
+claim never uses Storage.set except [play.save, sound.toggle]
+
 type Overlay = towns | help
 
 var overlay: Overlay? = none

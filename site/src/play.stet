@@ -33,6 +33,14 @@ pub live lamps_earned = progress.lamps_for(@game, @is_hinted)
 pub live can_undo = not @game.turns.is_empty() or @abandoned is not none
 pub live can_restart = not @game.turns.is_empty() or @is_hinted
 
+// A mark is never left over from another position, and a hint is never shown without counting.
+tested claim match @remark {
+  some(:refused(stone, blockers)) =>
+    not blockers.is_empty() and blockers == @game.board.blockers(stone)
+  some(:hinted(hint)) => @is_hinted and @game.hint() == hint
+  none => true
+}
+
 fn attempt_in(town: Int) -> Attempt { @saved.value.attempt_in(town) }
 
 // A link to a town comes before the one that was played last.

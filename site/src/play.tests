@@ -132,3 +132,29 @@ test "two tabs keep each other's lamps" {
   first.click("Next")
   expect tally(first)[1] == "1"
 }
+
+test "a tab that's behind in the same town can't take its lamps away" {
+  first = open_tab("/")
+  second = open_tab("/")
+  make_turns(first, "B> A>")
+  second.click("Hint")
+  make_turns(second, "B> A>")
+  first.reload()
+  expect lamps(first) == "3 of 3 lamps" and lamps(second) == "3 of 3 lamps"
+}
+
+test "a save that can't be read doesn't stop the game" {
+  tab = open_blank_tab()
+  tab.store(:local, "progress", each("", "[", `{"lamps":[[1,4]]}`, `{"town":-1}`))
+  tab.visit("/")
+  expect tab.has_text(css("h2"), "Doorstep") and lamps(tab) == "0 of 3 lamps"
+  make_turns(tab, "B> A>")
+  expect lamps(tab) == "3 of 3 lamps"
+}
+
+test "a town can still be sealed when the browser has no room to save" {
+  tab = open_tab("/")
+  tab.set_storage_full(true)
+  make_turns(tab, "B> A>")
+  expect tab.count(css(".rooms.lit")) == 1 and tally(tab) == ["0 of 1", "2", "2"]
+}

@@ -1,0 +1,115 @@
+// Runs any mix of turns, hints, Undo, Restart, reloads and visits on the page, and on a plain model
+// of what README.md promises. The model shares only the proved board and solver with the page.
+import random
+import test_tabs { BrowserTab, css }
+import ./helpers { choose_town, lamps, make_turns, open_muted, position, spelled, tally }
+import ./rules/board { Board, Turn }
+import ./rules/places { named }
+import ./rules/sides { Way }
+import ./rules/solver
+
+with test_tabs
+
+// Stray turns would seldom seal a town, so a wise turn is one on a shortest route.
+type Step = stray_turn | wise_turn | hint | undo | restart | reload | other_town
+
+const mix: [Step] = [
+  :stray_turn, :stray_turn, :wise_turn, :wise_turn, :wise_turn, :wise_turn, :hint, :undo, :undo,
+  :restart, :reload, :other_town,
+]
+
+// The two towns that it plays are Doorstep and Three Sisters.
+const fewest: [Int] = [2, 4]
+
+data Play { turns: List<Turn> = [], is_hinted: Bool = false }
+
+data Model {
+  town: Int = 0,
+  plays: List<Play> = [Play {}, Play {}],
+  lamps: List<Int> = [0, 0],
+  before_restart: Play? = none,
+}
+
+fn Model.board(self) -> Board {
+  var board = named[@town].start
+  for turn in @plays[@town].turns { board = board.after(turn) }
+  board
+}
+
+fn Model.turn(edit self, turn: Turn) {
+  if @board().is_sealed() or not @board().is_free(turn.stone) { return }
+  @plays[@town].turns.push(turn)
+  @before_restart = none
+  if not @board().is_sealed() { return }
+  play = @plays[@town]
+  earned = if play.is_hinted { 1 } else if play.turns.size > fewest[@town] { 2 } else { 3 }
+  @lamps[@town] = max(@lamps[@town], earned)
+}
+
+fn Model.undo(edit self) {
+  if @plays[@town].turns.pop() is not none { return }
+  earlier = @before_restart.take() else return
+  @plays[@town] = Play { ..earlier, is_hinted: earlier.is_hinted or @plays[@town].is_hinted }
+}
+
+fn Model.restart(edit self) {
+  if not @plays[@town].turns.is_empty() { @before_restart = @plays[@town] }
+  @plays[@town] = Play {}
+}
+
+fn take_step(tab: BrowserTab, edit model: Model, step: Step, stray: Turn) {
+  match step {
+    :stray_turn | :wise_turn => {
+      wise = solver.shortest_route(model.board())?.first() else stray
+      turn = if step == :wise_turn { wise } else { stray }
+      make_turns(tab, spelled([turn]))
+      model.turn(turn)
+    }
+    :hint => {
+      tab.press("h")
+      if not model.board().is_sealed() { model.plays[model.town].is_hinted = true }
+    }
+    :undo => {
+      tab.press("u")
+      model.undo()
+    }
+    :restart => {
+      tab.press("r")
+      model.restart()
+    }
+    :reload => {
+      tab.reload()
+      model.before_restart = none
+    }
+    :other_town => {
+      model.town = 1 - model.town
+      model.before_restart = none
+      choose_town(tab, named[model.town].name)
+    }
+  }
+}
+
+fn expect_agreement(tab: BrowserTab, model: Model) {
+  (play, board) = (model.plays[model.town], model.board())
+  expect position(tab) == board.stones.map(stone => stone.scoops.list())
+  expect tally(tab)[1..] == ["{play.turns.size}", "{fewest[model.town]}"]
+  expect lamps(tab) == "{model.lamps[model.town]} of 3 lamps"
+  expect tab.count(css(".rooms.lit")) == if board.is_sealed() { 1 } else { 0 }
+  expect tab.is_enabled("Undo") == (not play.turns.is_empty() or model.before_restart is not none)
+  expect tab.is_enabled("Restart") == (not play.turns.is_empty() or play.is_hinted)
+
+  // Lamps only show the best attempt, so it's the praise that shows whether this one was hinted.
+  expect tab.has_text(css(".message"), "without a hint") == (board.is_sealed() and play.is_hinted)
+}
+
+test "the page agrees with a plain model of positions, hints and lamps" {
+  set_time_limit(3m)
+  var rng = random.new(each(0..8)), model = Model {}
+  tab = open_muted(1)
+  for _ in 0..100 {
+    step = mix[rng.below(mix.size)]
+    stray = Turn { stone: rng.below(model.board().stones.size), way: Way.all[rng.below(2)] }
+    take_step(tab, edit model, step, stray)
+    expect_agreement(tab, model)
+  }
+}
