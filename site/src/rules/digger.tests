@@ -1,3 +1,4 @@
+import ./atlas
 import ./town { Town }
 
 test "a town that's dug can be sealed, but not quickly" {
@@ -25,4 +26,9 @@ test "a number always gives the same town" {
     """
 
   expect dig(19) == sketch.read(picture)
+}
+
+test "the far end of the atlas can be dug and sealed too" {
+  set_time_limit(2m)
+  expect atlas.place(each(256, 65_536, 500_001, atlas.last_number)).town().fewest_turns() >= 12
 }

@@ -45,3 +45,34 @@ test "from the third town on, a sealed tunnel has to be opened again" {
     expect can_be_sealed_without_reopening(place.start) == (i < 2)
   }
 }
+
+// A hint's search sees each position at most once, so this bounds it wherever the player has gone.
+test "no town has so many positions that a hint would be slow" {
+  set_time_limit(2m)
+  start = named[each(0..18)].start
+  var seen = Set.of([start])
+  var waiting: List<Board> = [start]
+  while waiting.pop() is some(board) {
+    for turn in solver.free_turns(board) {
+      if seen.add(board.after(turn)) { waiting.push(board.after(turn)) }
+    }
+
+    expect seen.size <= 2000
+  }
+}
+
+// Saved turns know a stone only by its number, so even mirroring a town would spoil them.
+test "the named towns are the ones that were first released" {
+  var checksum = 0
+  for place in named {
+    for stone in place.start.stones {
+      for sides in [stone.scoops, stone.tunnels] {
+        checksum = (checksum * 31 + sides.list().sum(side => Int(side.bit))) % 1_000_000_007
+      }
+
+      checksum = (checksum * 31 + Int(stone.cell.column) * 8 + stone.cell.row) % 1_000_000_007
+    }
+  }
+
+  expect checksum == 333_590_380
+}

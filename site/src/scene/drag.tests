@@ -1,0 +1,11 @@
+test "a drag of any length ends on the nearest notch, and counts the shorter way round" {
+  for degrees in -800..=800 {
+    ways = notches(F64(degrees))
+    turned = ways.sum(way => if way == :clockwise { 90 } else { -90 })
+    missed = (degrees - turned + 180).floor_mod(360) - 180
+    expect ways.size <= 2
+
+    // A short flick is rounded up to the first notch.
+    expect missed.abs() <= 45 or (ways.size == 1 and missed.abs() <= 65 and missed * turned < 0)
+  }
+}
