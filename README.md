@@ -4,43 +4,59 @@ An underground town closes for the night with round stone doors, set so tightly 
 
 There are eighteen named towns, which take from 2 to 50 turns, and after those the page digs new ones. It's written in Stet, whose pages are experimental. It has only been tried in Chromium.
 
-    stet run --watch    # serves it at http://127.0.0.1:8080, and needs Node 22.15 or later
-    stet test           # runs the tests, some of them in Chromium
-    stet prove          # proves the claims
-    stet release        # writes the site to site/dist
+    stet run --watch          # serves it at http://127.0.0.1:8080, and needs Node 22.15 or later
+    stet test --scripts       # runs the tests, some of them in Chromium, and needs Python 3
+    stet prove                # proves the claims
+    stet release --scripts    # writes the site to site/dist
+
+Without `--scripts`, the tests that look at screenshots are left out.
 
 ## How to play
 
 - Drag a stone round, or tap its right side to turn it clockwise and its left side to turn it back. By keyboard, Tab to a stone and use the left and right arrows. `?` lists the other keys.
 - A stone has four notches, and each notch is one turn. A drag counts the shorter way round, and stops at the notch that seals the town. Refused turns and undone turns don't count.
 - A town earns one lamp for being sealed, two if no hint was taken, and three if it also took the fewest turns. Restart begins a clean attempt, and Undo brings the old one back until you turn a stone or leave.
-- Any town can be played at any time. The browser keeps your lamps and your position in each. An address such as `?town=23` is the same town for everyone.
+- Any town can be played at any time. The browser keeps your lamps and your position in each. If two tabs play the same town, it keeps the best lamps, and the position from the tab that was played last. An address such as `?town=23` is the same town for everyone.
 
 ## The rules, and how they're kept
 
 **Proved, for any board**
 
-- A turn moves one stone by one notch, and only if every neighbor faces it with a scoop. No two stones ever overlap, and a stone that turns has room for its whole circle.
+- A turn moves one stone by a quarter circle in the way that was asked, and only if every neighbor faces it with a scoop. Until the town is sealed, such a turn is always accepted.
+- No two stones share a cell, or face each other with solid rock on both sides. A stone that turns has room for its whole circle.
 - A refused turn changes nothing, and names exactly the stones that block it.
-- A town counts as sealed exactly when no scoop faces a tunnel.
-- Every town that can be played can be sealed from its start, and no route is shorter than its "Fewest". The build solves each of the eighteen named towns.
+- A town counts as sealed exactly when no scoop faces a tunnel. That's also exactly when the count of open tunnels is zero. The drawing is given the board's tunnels and no others, and one counts as windy exactly when a scoop faces it.
+- Every town that can be played can be sealed from its start, in its "Fewest" turns and no fewer. The build solves each of the eighteen named towns.
 - There are no dead ends. Until the town is sealed there's a hint, it's never a turn that would be refused, and it begins a shortest route from the current position. The number of turns that it gives is that route's length.
-- Undo takes back exactly the last turn. Three lamps are earned exactly by a shortest route with no hint recorded, and recording an attempt never takes lamps away.
+- Undo takes back exactly the last turn.
+- A town that isn't sealed earns no lamp. A sealed one earns one if a hint is recorded, and otherwise three for a shortest route and two for any other. Recording an attempt never takes lamps away, and leaves the other towns' lamps and positions alone.
+- A game of any length that's recorded and replayed in the same town comes back as it was left, with its turns to undo and whether a hint was taken. Writing the progress as JSON and reading it back loses nothing. If a save has turns that the rules refuse, just those are left out, and replaying it never panics.
 - The angle that's worked out for drawing is zero for all stones but one, and at most two degrees for a blocked stone.
 
-These proofs are about calls that return. That the search ends, and soon, is only tested.
+The compiler also checks that nothing writes to the browser's storage but `play.save` and the sound's switch.
+
+**Where the proofs stop**
+
+They're about calls that return, and about values. None says that the page calls the rules at the right time with the right values, or what it then draws.
 
 **Checked on every call**
 
-A town that's dug goes through the proved solver before it's shown. That the digger always comes up with one that passes is only tested.
+A town that's dug goes through the proved solver before it's shown. That the digger always comes up with one that passes is only tested, on twelve numbers.
 
 **Only tested**
 
+- That the search ends, and soon. No named town has more than 2,000 positions to search.
+- That the page saves each turn and hint, restores the right town, and keeps the rules for Restart. Tests compare 800 random steps with a plain model. They also try a game of 49 turns, two tabs, an old save, a damaged save and full storage.
+- That a mark belongs to the position on the screen, and that a hint which shows has been counted. That's a `tested claim` in play.stet, which is tried after every event in the page's tests.
 - That the outlines which are drawn keep clear of each other, even when a blocked stone rattles.
-- That the page draws what the rules say: the scoops, the marks on blockers, the hint's arrow, the open tunnels, the counts and the lamps. Tests play the first twenty towns by following the hints, and play five at random while reading the drawing back.
-- Taps, drags, interrupted drags, two fingers at once, the keys, saving, and the layout in five shapes of window.
+- That the markup says what the rules do: the scoops, the marks, the open tunnels, the counts and the lamps. Tests play the first twenty towns by following the hints, and play five at random while reading the markup back.
+- That the player sees it. Tests read the pixels of screenshots, in a few towns. Each stone is painted in its own space, at rest and while it's dragged. Rock hides a sealed tunnel and wind fills an open one. The rooms light up when the town is sealed, and the panel shows its lamps. Just the blockers turn red, just the hinted stone turns green, and its arrow points the right way.
+- That the named towns and town 19 haven't changed.
+- Taps, drags, interrupted drags, two fingers at once, the keys, and the layout in five shapes of window.
 
-Nothing checks how the sounds sound, and nobody has tried the page with a screen reader.
+**Not checked**
+
+The tests' browser doesn't play CSS animations, so nothing checks how long a fade takes, or which way the wind's dashes and the hint's arrow travel. Nothing checks how the sounds sound, and nobody has tried the page with a screen reader.
 
 ## The code
 
@@ -50,6 +66,7 @@ Nothing checks how the sounds sound, and nobody has tried the page with a screen
 | play.stet, motion.stet | The game on the screen, and the one stone that's moving |
 | scene/ | The drawing and its geometry, and the handles that turn the stones |
 | app.stet, panel.stet, town_map.stet, help.stet | The page around the drawing |
+| helpers.tests, pictures.tests | Ways for tests to play the page and look at it. site/host/read_screenshot.py decodes their screenshots, which stay in tmp/screenshots |
 
 Saved turns and links know a town only by its number, so changing a named town or the digger spoils them.
 
