@@ -25,7 +25,7 @@ Without `--scripts`, the tests that look at screenshots are left out.
 - A turn moves one stone by a quarter circle in the way that was asked, and only if every neighbor faces it with a scoop. Until the town is sealed, such a turn is always accepted.
 - No two stones share a cell, or face each other with solid rock on both sides. A stone that turns has room for its whole circle.
 - A refused turn changes nothing, and names exactly the stones that block it.
-- A town counts as sealed exactly when no scoop faces a tunnel. That's also exactly when the count of open tunnels is zero. The drawing is given the board's tunnels and no others, and one counts as windy exactly when a scoop faces it.
+- A town counts as sealed exactly when no scoop faces a tunnel. That's also exactly when the count of open tunnels is zero. A town's layout has the board's tunnels and no others, and one counts as windy exactly when a scoop faces it.
 - Every town that can be played can be sealed from its start, in its "Fewest" turns and no fewer. The build solves each of the eighteen named towns.
 - There are no dead ends. Until the town is sealed there's a hint, it's never a turn that would be refused, and it begins a shortest route from the current position. The number of turns that it gives is that route's length.
 - Undo takes back exactly the last turn.

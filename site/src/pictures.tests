@@ -39,7 +39,7 @@ pub fn within(box: BoundingBox, across: F64, down: F64) -> Point {
   Point { x: box.x + across * box.width, y: box.y + down * box.height }
 }
 
-// These are wide enough to allow a change of shade, and nothing near them in the scene has one.
+// These ranges are wide, so that a change of shade passes and a missing shape doesn't.
 pub fn Color.is_dark(self) -> Bool { max(@red, max(@green, @blue)) < 80 }
 
 pub fn Color.is_lamplight(self) -> Bool { @red > 220 and @green > 150 and @red > @blue + 40 }

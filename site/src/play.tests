@@ -141,6 +141,7 @@ test "a tab that's behind in the same town can't take its lamps away" {
   make_turns(second, "B> A>")
   first.reload()
   expect lamps(first) == "3 of 3 lamps" and lamps(second) == "3 of 3 lamps"
+  expect message(first) == "Sealed in 2 turns. Do it without a hint to earn a second lamp."
 }
 
 test "a save that can't be read doesn't stop the game" {

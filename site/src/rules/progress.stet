@@ -40,7 +40,12 @@ pub fn Progress.lamps_in(self, town: Int) -> Lamps {
 
 pub fn Progress.all_lamps(self) -> Int { @lamps.values().sum(lamps => Int(lamps)) }
 
-pub fn Progress.attempt_in(self, town: Int) -> Attempt { @attempts.get(town) else Attempt {} }
+pub fn Progress.attempt_in(self, town: Int) -> Attempt {
+  claim if @attempts.has(town) { @attempts.get(town) == result }
+  claim if not @attempts.has(town) { result.turns.is_empty() and not result.is_hinted }
+
+  @attempts.get(town) else Attempt {}
+}
 
 pub fn Progress.visited(self) -> List<Int> { @attempts.keys().sorted() }
 
