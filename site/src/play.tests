@@ -144,6 +144,15 @@ test "a tab that's behind in the same town can't take its lamps away" {
   expect message(first) == "Sealed in 2 turns. Do it without a hint to earn a second lamp."
 }
 
+test "a tab that was left open doesn't erase a game that's been played in another" {
+  (idle, busy) = (open_tab("/?town=2"), open_tab("/?town=2"))
+  make_turns(busy, "A< B> B>")
+  idle.click("Hint")
+  busy.reload()
+  expect tally(busy)[1] == "3"
+  expect message(idle) == "Turn C clockwise. The shortest way from here takes 1 turn."
+}
+
 test "a save that can't be read doesn't stop the game" {
   tab = open_blank_tab()
   tab.store(:local, "progress", each("", "[", `{"lamps":[[1,4]]}`, `{"town":-1}`))
