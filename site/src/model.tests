@@ -1,7 +1,7 @@
-// Runs any mix of turns, hints, Undo, Restart, reloads and visits on the page, and on a plain model
+// Runs any mix of turns, hints, Undo, Restart, reloads and visits in two tabs, and on a plain model
 // of what README.md promises. The model shares only the proved board and solver with the page.
 import random
-import test_tabs { BrowserTab, css }
+import test_tabs { BrowserTab, css, open_tab }
 import ./helpers { choose_town, lamps, make_turns, open_muted, position, spelled, tally }
 import ./rules/board { Board, Turn }
 import ./rules/places { named }
@@ -11,11 +11,11 @@ import ./rules/solver
 with test_tabs
 
 // Stray turns would seldom seal a town, so a wise turn is one on a shortest route.
-type Step = stray_turn | wise_turn | hint | undo | restart | reload | other_town
+type Step = stray_turn | wise_turn | hint | undo | restart | reload | other_town | other_tab
 
 const mix: [Step] = [
   :stray_turn, :stray_turn, :wise_turn, :wise_turn, :wise_turn, :wise_turn, :hint, :undo, :undo,
-  :restart, :reload, :other_town,
+  :restart, :reload, :other_town, :other_tab,
 ]
 
 // The two towns that it plays are Doorstep and Three Sisters.
@@ -23,38 +23,44 @@ const fewest: [Int] = [2, 4]
 
 data Play { turns: List<Turn> = [], is_hinted: Bool = false }
 
+// What a tab has to itself. The plays and the lamps are the same in both.
+data Tab { town: Int = 0, before_restart: Play? = none }
+
 data Model {
-  town: Int = 0,
+  front: Tab = Tab {},
+  behind: Tab = Tab {},
   plays: List<Play> = [Play {}, Play {}],
   lamps: List<Int> = [0, 0],
-  before_restart: Play? = none,
 }
 
 fn Model.board(self) -> Board {
-  var board = named[@town].start
-  for turn in @plays[@town].turns { board = board.after(turn) }
+  var board = named[@front.town].start
+  for turn in @plays[@front.town].turns { board = board.after(turn) }
   board
 }
 
 fn Model.turn(edit self, turn: Turn) {
   if @board().is_sealed() or not @board().is_free(turn.stone) { return }
-  @plays[@town].turns.push(turn)
-  @before_restart = none
+  @plays[@front.town].turns.push(turn)
+  @front.before_restart = none
   if not @board().is_sealed() { return }
-  play = @plays[@town]
-  earned = if play.is_hinted { 1 } else if play.turns.size > fewest[@town] { 2 } else { 3 }
-  @lamps[@town] = max(@lamps[@town], earned)
+  play = @plays[@front.town]
+  earned = if play.is_hinted { 1 } else if play.turns.size > fewest[@front.town] { 2 } else { 3 }
+  @lamps[@front.town] = max(@lamps[@front.town], earned)
 }
 
 fn Model.undo(edit self) {
-  if @plays[@town].turns.pop() is not none { return }
-  earlier = @before_restart.take() else return
-  @plays[@town] = Play { ..earlier, is_hinted: earlier.is_hinted or @plays[@town].is_hinted }
+  if @plays[@front.town].turns.pop() is not none { return }
+  earlier = @front.before_restart.take() else return
+  @plays[@front.town] = Play {
+    ..earlier,
+    is_hinted: earlier.is_hinted or @plays[@front.town].is_hinted,
+  }
 }
 
 fn Model.restart(edit self) {
-  if not @plays[@town].turns.is_empty() { @before_restart = @plays[@town] }
-  @plays[@town] = Play {}
+  if not @plays[@front.town].turns.is_empty() { @front.before_restart = @plays[@front.town] }
+  @plays[@front.town] = Play {}
 }
 
 fn take_step(tab: BrowserTab, edit model: Model, step: Step, stray: Turn) {
@@ -67,7 +73,7 @@ fn take_step(tab: BrowserTab, edit model: Model, step: Step, stray: Turn) {
     }
     :hint => {
       tab.press("h")
-      if not model.board().is_sealed() { model.plays[model.town].is_hinted = true }
+      if not model.board().is_sealed() { model.plays[model.front.town].is_hinted = true }
     }
     :undo => {
       tab.press("u")
@@ -79,23 +85,28 @@ fn take_step(tab: BrowserTab, edit model: Model, step: Step, stray: Turn) {
     }
     :reload => {
       tab.reload()
-      model.before_restart = none
+      model.front.before_restart = none
     }
     :other_town => {
-      model.town = 1 - model.town
-      model.before_restart = none
-      choose_town(tab, named[model.town].name)
+      model.front.town = 1 - model.front.town
+      model.front.before_restart = none
+      choose_town(tab, named[model.front.town].name)
     }
+    :other_tab => model.front = replace(edit model.behind, copy model.front)
   }
+
+  // A stone that's turned in one tab is turned in both.
+  if not model.plays[model.behind.town].turns.is_empty() { model.behind.before_restart = none }
 }
 
 fn expect_agreement(tab: BrowserTab, model: Model) {
-  (play, board) = (model.plays[model.town], model.board())
+  (play, board) = (model.plays[model.front.town], model.board())
   expect position(tab) == board.stones.map(stone => stone.scoops.list())
-  expect tally(tab)[1..] == ["{play.turns.size}", "{fewest[model.town]}"]
-  expect lamps(tab) == "{model.lamps[model.town]} of 3 lamps"
+  expect tally(tab)[1..] == ["{play.turns.size}", "{fewest[model.front.town]}"]
+  expect lamps(tab) == "{model.lamps[model.front.town]} of 3 lamps"
   expect tab.count(css(".rooms.lit")) == if board.is_sealed() { 1 } else { 0 }
-  expect tab.is_enabled("Undo") == (not play.turns.is_empty() or model.before_restart is not none)
+  expect tab.is_enabled("Undo")
+    == (not play.turns.is_empty() or model.front.before_restart is not none)
   expect tab.is_enabled("Restart") == (not play.turns.is_empty() or play.is_hinted)
 
   // Lamps only show the best attempt, so it's the praise that shows whether this one was hinted.
@@ -105,11 +116,12 @@ fn expect_agreement(tab: BrowserTab, model: Model) {
 test "the page agrees with a plain model of positions, hints and lamps" {
   set_time_limit(3m)
   var rng = random.new(each(0..8)), model = Model {}
-  tab = open_muted(1)
+  var tabs = [open_muted(1), open_tab("/?town=1")]
   for _ in 0..100 {
     step = mix[rng.below(mix.size)]
     stray = Turn { stone: rng.below(model.board().stones.size), way: Way.all[rng.below(2)] }
-    take_step(tab, edit model, step, stray)
-    expect_agreement(tab, model)
+    if step == :other_tab { tabs.reverse() }
+    take_step(tabs[0], edit model, step, stray)
+    expect_agreement(tabs[0], model)
   }
 }
