@@ -16,7 +16,7 @@ Without `--scripts`, the tests that look at screenshots are left out.
 - Drag a stone round, or tap its right side to turn it clockwise and its left side to turn it back. By keyboard, Tab to a stone and use the left and right arrows. `?` lists the other keys.
 - A stone has four notches, and each notch is one turn. A drag counts the shorter way round, and stops at the notch that seals the town. Refused turns and undone turns don't count.
 - A town earns one lamp for being sealed, two if no hint was taken, and three if it also took the fewest turns. Restart begins a clean attempt, and Undo brings the old one back until you turn a stone or leave.
-- Any town can be played at any time. The browser keeps your lamps and your position in each. If two tabs play the same town, it keeps the best lamps, and the position from the tab that was played last. An address such as `?town=23` is the same town for everyone.
+- Any town can be played at any time. The browser keeps your lamps and your position in each. Two tabs in the same town show the same game. An address such as `?town=23` is the same town for everyone.
 
 ## The rules, and how they're kept
 
@@ -46,7 +46,7 @@ A town that's dug goes through the proved solver before it's shown. That the dig
 **Only tested**
 
 - That the search ends, and soon. No named town has more than 2,000 positions to search.
-- That the page saves each turn and hint, restores the right town, and keeps the rules for Restart. Tests compare 800 random steps with a plain model. They also try a game of 49 turns, two tabs, an old save, a damaged save and full storage.
+- That the page saves each turn and hint, restores the right town, and keeps the rules for Restart. Tests compare 800 random steps in two tabs with a plain model. They also try a game of 49 turns, an old save, a damaged save and full storage.
 - That a mark belongs to the position on the screen, and that a hint which shows has been counted. That's a `tested claim` in play.stet, which is tried after every event in the page's tests.
 - That the outlines which are drawn keep clear of each other, even when a blocked stone rattles.
 - That the markup says what the rules do: the scoops, the marks, the open tunnels, the counts and the lamps. Tests play the first twenty towns by following the hints, and play five at random while reading the markup back.

@@ -17,7 +17,7 @@ pub type Remark = refused(stone: Int, blockers: List<Int>) | hinted(Hint)
 
 const rattle_speed = 150.0
 
-pub live saved = storage.slot("progress", Progress {})
+pub live saved = storage.slot("progress", Progress {}, on.outside_change: catch_up())
 
 pub var number = first_number()
 pub var place = atlas.place(@number)
@@ -61,12 +61,24 @@ pub fn move_on() {
   if @is_sealed { visit(atlas.after(@number)) }
 }
 
+// Every save writes the whole attempt, so a tab that fell behind would erase another tab's turns.
+fn catch_up() {
+  attempt = attempt_in(@number)
+  if attempt == current_attempt() { return }
+  if not attempt.turns.is_empty() { @abandoned = none }
+  show(@game.town, attempt)
+}
+
 fn resume(town: Town, attempt: Attempt) {
+  show(town, attempt)
+  save()
+}
+
+fn show(town: Town, attempt: Attempt) {
   @game = attempt.replay(town)
   @is_hinted = attempt.is_hinted
   @remark = none
   motion.stop()
-  save()
 }
 
 fn save() {

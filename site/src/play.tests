@@ -133,10 +133,11 @@ test "two tabs keep each other's lamps" {
   expect tally(first)[1] == "1"
 }
 
-test "a tab that's behind in the same town can't take its lamps away" {
+test "a worse game in another tab can't take a town's lamps away" {
   first = open_tab("/")
   second = open_tab("/")
   make_turns(first, "B> A>")
+  second.click("Restart")
   second.click("Hint")
   make_turns(second, "B> A>")
   first.reload()
@@ -167,4 +168,20 @@ test "a town can still be sealed when the browser has no room to save" {
   tab.set_storage_full(true)
   make_turns(tab, "B> A>")
   expect tab.count(css(".rooms.lit")) == 1 and tally(tab) == ["0 of 1", "2", "2"]
+}
+
+test "turns that there was no room to save stay on the screen when another tab saves" {
+  (full, other) = (open_tab("/?town=2"), open_tab("/?town=1"))
+  full.set_storage_full(true)
+  make_turns(full, "A< B>")
+  full.set_storage_full(false)
+  make_turns(other, "B>")
+  expect tally(full)[1] == "2"
+}
+
+test "a hint stays on the screen while another tab plays another town" {
+  (hinted, other) = (open_tab("/?town=2"), open_tab("/?town=1"))
+  hinted.click("Hint")
+  make_turns(other, "B>")
+  expect hinted.count(css(".hint")) == 1
 }
