@@ -1,6 +1,6 @@
 // These play the first town, in which B is free, and blocks A until its scoop faces west.
 import test_tabs { BrowserTab, css, open_blank_tab, open_tab, wait }
-import ../helpers { angles, drag_round, on_face, point, scoops, tally }
+import ../helpers { angles, drag_round, lamps, make_turns, on_face, point, scoops, tally }
 
 with test_tabs
 
@@ -77,6 +77,15 @@ test "a drag that's carried past the sealing notch stops there" {
   tab.pointer_up()
   wait(1s)
   expect tally(tab) == ["0 of 1", "2", "2"] and angles(tab) == [0.0, 0.0]
+}
+
+// In this town, C's last turn seals it in one notch clockwise, or in two the other way.
+test "a drag of just over half a circle stops at the sealing notch that it passed" {
+  tab = open_tab("/?town=2")
+  make_turns(tab, "A< B> B>")
+  drag_round(tab, "Stone C", 190.0)
+  tab.pointer_up()
+  expect tally(tab) == ["0 of 3", "4", "4"] and lamps(tab) == "3 of 3 lamps"
 }
 
 test "a touch that the browser takes over turns nothing" {
