@@ -14,8 +14,12 @@ pub fn sweep(from: Point, to: Point) -> F64 {
   shapes.degrees((from.x * to.y - from.y * to.x).atan2(from.x * to.x + from.y * to.y))
 }
 
-// The same angle, by the shorter way round.
-pub fn unwound(angle: F64) -> F64 { angle - 360.0 * (angle / 360.0).round() }
+// The same angle, by the way round that takes fewer notches. Half a circle takes two either way,
+// and keeps the way that it was dragged, since the notch that it passed may seal the town.
+pub fn unwound(angle: F64) -> F64 {
+  circles = ((angle.abs() - 2.5 * notch_degrees) / 360.0).ceil()
+  if angle > 0.0 { angle - 360.0 * circles } else { angle + 360.0 * circles }
+}
 
 // The turns that a drag comes to. Going the long way round costs no more than the short way.
 pub fn notches(dragged: F64) -> List<Way> {
