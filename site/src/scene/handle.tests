@@ -1,6 +1,7 @@
 // These play the first town, in which B is free, and blocks A until its scoop faces west.
 import test_tabs { BrowserTab, css, open_blank_tab, open_tab, wait }
 import ../helpers { angles, drag_round, lamps, make_turns, on_face, point, scoops, tally }
+import ./shapes { Point }
 
 with test_tabs
 
@@ -16,11 +17,19 @@ fn touch_round(tab: BrowserTab, stone: Str, degrees: F64, finger: Int) {
   tab.finger_move(stone, to.x, to.y, finger: finger)
 }
 
-fn open_phone() -> BrowserTab {
+// Touches the right side of the stone, and slides by this many pixels before letting go.
+fn touch_and_slip(tab: BrowserTab, stone: Str, slip: Point) {
+  from = on_face(tab, stone, 90.0)
+  tab.finger_down(stone, from.x, from.y)
+  tab.finger_move(stone, from.x + slip.x, from.y + slip.y)
+  tab.finger_up()
+}
+
+fn open_phone(town: Int = 1) -> BrowserTab {
   tab = open_blank_tab()
   tab.add_touch_screen()
   tab.resize(390, 780)
-  tab.visit("/")
+  tab.visit("/?town={town}")
   tab
 }
 
@@ -106,4 +115,10 @@ test "two fingers can't turn two neighbors at once" {
   tab.finger_up(finger: 1)
   tab.finger_up(finger: 2)
   expect scoops(tab, 0) == [:east, :west] and scoops(tab, 1) == [:north]
+}
+
+test "a tap on a small stone turns it, though the finger slips a little" {
+  tab = open_phone(town: 17)
+  touch_and_slip(tab, "Stone B", Point { x: 6.0, y: 0.0 })
+  expect tally(tab)[1] == "1"
 }
