@@ -1,6 +1,7 @@
 // These play the first town, in which B is free, and blocks A until its scoop faces west.
 import test_tabs { BrowserTab, css, open_blank_tab, open_tab, wait }
 import ../helpers { angles, drag_round, lamps, make_turns, on_face, point, scoops, tally }
+import ../rules/sides { Sides }
 import ./shapes { Point }
 
 with test_tabs
@@ -120,5 +121,21 @@ test "two fingers can't turn two neighbors at once" {
 test "a tap on a small stone turns it, though the finger slips a little" {
   tab = open_phone(town: 17)
   touch_and_slip(tab, "Stone B", Point { x: 6.0, y: 0.0 })
+  expect tally(tab)[1] == "1"
+}
+
+test "on a stone of any size, a slip in any direction is a tap, and a longer slide is a drag" {
+  set_time_limit(2m)
+  tab = open_phone(town: each(1, 17))
+  clockwise = Sides.of(scoops(tab, 1)).turned(:clockwise).list()
+  for bearing in 0..360 by 45 {
+    touch_and_slip(tab, "Stone B", shapes.polar(14.0, F64(bearing)))
+    expect scoops(tab, 1) == clockwise and tally(tab)[1] == "1"
+    tab.press("u")
+    wait(1s)
+  }
+
+  touch_and_slip(tab, "Stone B", Point { x: 0.0, y: -20.0 })
+  expect Sides.of(scoops(tab, 1)).turned(:clockwise).turned(:clockwise).list() == clockwise
   expect tally(tab)[1] == "1"
 }
