@@ -9,14 +9,16 @@ import ./shapes { Point }
 
 const bounds_radius = shapes.radius + 2.0
 
-// A press that wanders less than this is a tap.
-const tap_wobble = 8.0
+// A press that wanders by less than this many pixels is a tap, however small the stones are drawn.
+const tap_wobble = 15.0
 
 data Press { pointer: Int, at: Point }
 
+fn units_per_pixel(event: PointerEvent) -> F64 { 2.0 * bounds_radius / event.width }
+
 // Where the pointer is, measured from the axle in the units of the drawing.
 fn from_axle(event: PointerEvent) -> Point {
-  scale = 2.0 * bounds_radius / event.width
+  scale = units_per_pixel(event)
   Point { x: event.x * scale - bounds_radius, y: event.y * scale - bounds_radius }
 }
 
@@ -44,7 +46,7 @@ pub view Handle(index: Int, stone: Stone) {
     at = from_axle(event)
     if last.pointer != event.id { return }
     if not @was_dragged {
-      if (at.x - last.at.x).hypot(at.y - last.at.y) < tap_wobble { return }
+      if (at.x - last.at.x).hypot(at.y - last.at.y) < tap_wobble * units_per_pixel(event) { return }
       @was_dragged = true
       play.begin_drag(index)
     }
