@@ -80,6 +80,16 @@ test "Escape gives up a drag" {
   expect scoops(tab, 1) == [:south] and angles(tab) == [0.0, 0.0] and tally(tab)[1] == "0"
 }
 
+// The browser's menu takes the pointer, and the page never hears that the button was let go.
+test "a drag that's cut off by the browser's menu lets the stone go" {
+  tab = open_tab("/")
+  drag_round(tab, "Stone B", 50.0)
+  tab.fire_event("Stone B", "lostpointercapture")
+  point(tab, "Stone B", 140.0)
+  wait(1s)
+  expect angles(tab) == [0.0, 0.0] and tally(tab)[1] == "0"
+}
+
 test "a drag that's carried past the sealing notch stops there" {
   tab = open_tab("/")
   click_at(tab, "Stone B", 90.0)
