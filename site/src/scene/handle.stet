@@ -79,6 +79,7 @@ pub view Handle(index: Int, stone: Stone) {
     on.pointermove={follow(event)}
     on.pointerup={end(event, false)}
     on.pointercancel={end(event, true)}
+    on.lostpointercapture={end(event, true)}
     on.click={tap(event)}
     on.keydown.left.prevent={turn(:counterclockwise)}
     on.keydown.right.prevent={turn(:clockwise)}
