@@ -91,6 +91,15 @@ test "a hint that's taken after a Restart still counts when the Restart is undon
   expect lamps(tab) == "1 of 3 lamps"
 }
 
+test "a Restart can still be undone after the map is closed by choosing the same town" {
+  tab = open_tab("/")
+  make_turns(tab, "B< B<")
+  tab.click("Restart")
+  choose_town(tab, "Doorstep")
+  tab.press("u")
+  expect tally(tab)[1] == "2"
+}
+
 test "a Restart can't be undone into another town" {
   tab = open_tab("/")
   make_turns(tab, "B> A>")
