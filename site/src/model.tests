@@ -11,11 +11,20 @@ import ./rules/solver
 with test_tabs
 
 // Stray turns would seldom seal a town, so a wise turn is one on a shortest route.
-type Step = stray_turn | wise_turn | hint | undo | restart | reload | other_town | other_tab
+type Step =
+  | stray_turn
+  | wise_turn
+  | hint
+  | undo
+  | restart
+  | reload
+  | same_town
+  | other_town
+  | other_tab
 
 const mix: [Step] = [
   :stray_turn, :stray_turn, :wise_turn, :wise_turn, :wise_turn, :wise_turn, :hint, :undo, :undo,
-  :restart, :reload, :other_town, :other_tab,
+  :restart, :reload, :same_town, :other_town, :other_tab,
 ]
 
 // The two towns that it plays are Doorstep and Three Sisters.
@@ -87,6 +96,7 @@ fn take_step(tab: BrowserTab, edit model: Model, step: Step, stray: Turn) {
       tab.reload()
       model.front.before_restart = none
     }
+    :same_town => choose_town(tab, named[model.front.town].name)
     :other_town => {
       model.front.town = 1 - model.front.town
       model.front.before_restart = none
