@@ -50,9 +50,9 @@ fn first_number() -> Int {
 }
 
 pub fn visit(town: Int) {
+  if town != @number { @abandoned = none }
   @number = town
   @place = atlas.place(town)
-  @abandoned = none
   resume(@place.town(), attempt_in(town))
   router.replace("?town={town}")
 }
