@@ -91,6 +91,14 @@ test "a hint that's taken after a Restart still counts when the Restart is undon
   expect lamps(tab) == "1 of 3 lamps"
 }
 
+test "a second Restart doesn't hide that hint" {
+  tab = open_tab("/")
+  make_turns(tab, "B>")
+  for button in ["Restart", "Hint", "Restart", "Undo"] { tab.click(button) }
+  make_turns(tab, "A>")
+  expect lamps(tab) == "1 of 3 lamps"
+}
+
 test "a Restart can still be undone after the map is closed by choosing the same town" {
   tab = open_tab("/")
   make_turns(tab, "B< B<")
