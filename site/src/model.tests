@@ -60,11 +60,15 @@ fn Model.turn(edit self, turn: Turn) {
 
 fn Model.undo(edit self) {
   if @plays[@front.town].turns.pop() is not none { return }
-  earlier = @front.before_restart.take() else return
-  @plays[@front.town] = Play {
-    ..earlier,
-    is_hinted: earlier.is_hinted or @plays[@front.town].is_hinted,
-  }
+  if @front.before_restart.take() is some(earlier) { @plays[@front.town] = earlier }
+}
+
+fn Model.hint(edit self) {
+  if @board().is_sealed() { return }
+  @plays[@front.town].is_hinted = true
+  if edit @front.before_restart is some(earlier) { earlier.is_hinted = true }
+  if @behind.town != @front.town { return }
+  if edit @behind.before_restart is some(earlier) { earlier.is_hinted = true }
 }
 
 fn Model.restart(edit self) {
@@ -82,7 +86,7 @@ fn take_step(tab: BrowserTab, edit model: Model, step: Step, stray: Turn) {
     }
     :hint => {
       tab.press("h")
-      if not model.board().is_sealed() { model.plays[model.front.town].is_hinted = true }
+      model.hint()
     }
     :undo => {
       tab.press("u")

@@ -99,6 +99,23 @@ test "a second Restart doesn't hide that hint" {
   expect lamps(tab) == "1 of 3 lamps"
 }
 
+test "a game that Undo brings back is hinted exactly if either tab showed a hint meanwhile" {
+  set_time_limit(2m)
+  tabs = [open_muted(1), open_tab("/")]
+  make_turns(tabs[0], "B>")
+  tabs[0].press("r")
+  var has_seen_hint = false
+  for _ in 0..2 {
+    tab = tabs[each(0, 1)]
+    tab.press(each("h", "r"))
+    if tab.count(css(".hint")) > 0 { has_seen_hint = true }
+  }
+
+  tabs[0].press("u")
+  make_turns(tabs[0], "A>")
+  expect lamps(tabs[0]) == if has_seen_hint { "1 of 3 lamps" } else { "3 of 3 lamps" }
+}
+
 test "a Restart can still be undone after the map is closed by choosing the same town" {
   tab = open_tab("/")
   make_turns(tab, "B< B<")
