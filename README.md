@@ -15,7 +15,7 @@ Without `--scripts`, the tests that look at screenshots are left out.
 
 - Drag a stone round, or tap its right side to turn it clockwise and its left side to turn it back. By keyboard, Tab to a stone and use the left and right arrows. `?` lists the other keys.
 - A stone has four notches, and each notch is one turn. A drag counts the shorter way round to where you let go, and half a circle counts the way that you dragged. If a notch on that way seals the town, the stone stops there. Refused turns and undone turns don't count.
-- A town earns one lamp for being sealed, two if no hint was taken, and three if it also took the fewest turns. Restart begins a clean attempt, and Undo brings the old one back until you turn a stone or leave.
+- A town earns one lamp for being sealed, two if no hint was taken, and three if it also took the fewest turns. Restart begins a clean attempt, and Undo brings the old one back until you turn a stone, reload or go to another town. A hint that's taken in between counts against the old attempt too.
 - Any town can be played at any time. The browser keeps your lamps and your position in each. Two tabs in the same town show the same game. An address such as `?town=23` is the same town for everyone.
 
 ## The rules, and how they're kept

@@ -66,6 +66,7 @@ fn catch_up() {
   attempt = attempt_in(@number)
   if attempt == current_attempt() { return }
   if not attempt.turns.is_empty() { @abandoned = none }
+  if attempt.is_hinted { count_hint() }
   show(@game.town, attempt)
 }
 
@@ -106,7 +107,7 @@ pub fn undo() {
   if @game.undo() is some(back) {
     after_turn(back)
   } else if @abandoned.take() is some(attempt) {
-    resume(@game.town, Attempt { ..attempt, is_hinted: attempt.is_hinted or @is_hinted })
+    resume(@game.town, attempt)
   }
 }
 
@@ -156,6 +157,12 @@ pub fn restart() {
 pub fn ask_for_hint() {
   hint = @game.hint() else return
   @remark = :hinted(hint)
-  @is_hinted = true
+  count_hint()
   save()
+}
+
+// A hint also counts against the attempt that Undo could bring back.
+fn count_hint() {
+  @is_hinted = true
+  if edit @abandoned is some(attempt) { attempt.is_hinted = true }
 }
