@@ -39,3 +39,10 @@ test "each new town that's dug stays on the map" {
   tab.click("Towns")
   expect tab.texts(css(".town strong"))[18..] == ["Juniper Cellar", "Moth Stair", "Dig a new town"]
 }
+
+test "digging a new town doesn't give the one that a link has just opened" {
+  tab = open_tab("/?town=19")
+  tab.click("Towns")
+  tab.click("Dig a new town")
+  expect tab.texts(css("h2 small")) == ["Town 20"]
+}
