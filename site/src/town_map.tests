@@ -1,5 +1,5 @@
 import test_tabs { css, open_tab }
-import ./helpers { make_turns, tally }
+import ./helpers { make_turns, open_muted, tally }
 
 with test_tabs
 
@@ -45,4 +45,17 @@ test "digging a new town doesn't give the one that a link has just opened" {
   tab.click("Towns")
   tab.click("Dig a new town")
   expect tab.texts(css("h2 small")) == ["Town 20"]
+}
+
+test "the map shows the town on the screen once, and digs one that it didn't list" {
+  set_time_limit(2m)
+  town = each(18, 19, 20, 500)
+  tab = open_muted(town)
+  has_played = each(false, true)
+  if has_played { tab.press("h") }
+  tab.click("Towns")
+  expect tab.texts(css(".town[aria-current=true] small")) == ["{town}"]
+  listed = tab.texts(css(".town small")).map(number => "Town {number}")
+  tab.click("Dig a new town")
+  expect not listed.has(tab.texts(css("h2 small"))[0])
 }
