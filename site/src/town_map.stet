@@ -18,6 +18,7 @@ pub view TownMap(on.close) {
   }
 
   progress = play.saved.value
+  visited = progress.visited(play.number)
 
   <dialog.Dialog class="cavern town-map" aria-label="Towns" on.close={on.close()}>
     <header>
@@ -35,10 +36,10 @@ pub view TownMap(on.close) {
     }
     <h3>"Off the map"</h3>
     <div class="towns">
-      for town in progress.visited().filter(town => atlas.is_uncharted(town) and atlas.has(town)) {
+      for town in visited.filter(town => atlas.is_uncharted(town) and atlas.has(town)) {
         <TownButton town={town} on.click={choose(town)}/>
       }
-      <button class="plain town" on.click={choose(progress.first_unvisited(named.size + 1))}>
+      <button class="plain town" on.click={choose(atlas.first_undug(visited))}>
         <Icon name={icons.pickaxe}/><strong>"Dig a new town"</strong>
       </button>
     </div>

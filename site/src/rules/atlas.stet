@@ -19,6 +19,12 @@ pub fn after(number: Int) -> Int {
 
 pub fn is_uncharted(number: Int) -> Bool { number > named.size }
 
+pub fn first_undug(visited: [Int]) -> Int {
+  var number = named.size + 1
+  while visited.has(number) { number += 1 }
+  number
+}
+
 pub fn name(number: Int) -> Text {
   if not is_uncharted(number) { return named[number - 1].name }
   "{first_words[number % first_words.size]} {second_words[number % second_words.size]}"

@@ -47,12 +47,9 @@ pub fn Progress.attempt_in(self, town: Int) -> Attempt {
   @attempts.get(town) else Attempt {}
 }
 
-pub fn Progress.visited(self) -> List<Int> { @attempts.keys().sorted() }
-
-pub fn Progress.first_unvisited(self, from: Int) -> Int {
-  var town = from
-  while @attempts.has(town) { town += 1 }
-  town
+// A town that a link has opened has no attempt until it's played, so the current one is added.
+pub fn Progress.visited(self, current: Int) -> List<Int> {
+  (@attempts.keys().filter(town => town != current) + [current]).sorted()
 }
 
 pub fn Progress.record(edit self, town: Int, attempt: Attempt, earned: Lamps) {
