@@ -13,6 +13,12 @@ test "a free stone turns either way, and a blocked one stays" {
   expect scoops(tab, 1) == [:south]
 }
 
+test "Alt and the left arrow, which is the browser's Back, doesn't turn a stone" {
+  tab = open_tab("/")
+  tab.press_in("Stone B", "alt+left")
+  expect tally(tab)[1] == "0"
+}
+
 test "each stone is described for a screen reader" {
   tab = open_tab("/")
   expect tab.attribute("Stone A", "aria-description")
