@@ -1,5 +1,5 @@
 import test_tabs { css, open_blank_tab, open_tab, wait }
-import ./helpers { angles, make_turns, scoops, tally }
+import ./helpers { angles, make_turns, open_muted, scoops, tally }
 
 with test_tabs
 
@@ -17,6 +17,18 @@ test "Alt and the left arrow, which is the browser's Back, doesn't turn a stone"
   tab = open_tab("/")
   tab.press_in("Stone B", "alt+left")
   expect tally(tab)[1] == "0"
+}
+
+test "no key does anything to the game while Alt, Ctrl or Meta is held" {
+  tab = open_muted(2)
+  make_turns(tab, "A<")
+  before = tab.screen()
+  for held in ["alt", "ctrl", "meta"] {
+    for key in ["left", "right", "enter", "space"] + commands.all.map(command => command.keys[..]) {
+      tab.press_in("Stone B", "{held}+{key}")
+      expect tab.screen() == before
+    }
+  }
 }
 
 test "each stone is described for a screen reader" {
