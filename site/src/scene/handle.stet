@@ -33,6 +33,13 @@ pub view Handle(index: Int, stone: Stone) {
 
   fn turn(way: Way) { play.turn(Turn { stone: index, way }) }
 
+  // With one of these held, a key is the browser's, as Alt and the left arrow is for Back.
+  fn turn_by_key(event: KeyEvent, way: Way) {
+    if event.alt or event.ctrl or event.meta { return }
+    event.prevent_default()
+    turn(way)
+  }
+
   fn begin(event: PointerEvent) {
     if event.button != 0 { return }
     play.cancel_drag(index)
@@ -81,10 +88,10 @@ pub view Handle(index: Int, stone: Stone) {
     on.pointercancel={end(event, true)}
     on.lostpointercapture={end(event, true)}
     on.click={tap(event)}
-    on.keydown.left.prevent={turn(:counterclockwise)}
-    on.keydown.right.prevent={turn(:clockwise)}
-    on.keydown.enter.prevent={turn(:clockwise)}
-    on.keydown.space.prevent={turn(:clockwise)}
+    on.keydown.left={turn_by_key(event, :counterclockwise)}
+    on.keydown.right={turn_by_key(event, :clockwise)}
+    on.keydown.enter={turn_by_key(event, :clockwise)}
+    on.keydown.space={turn_by_key(event, :clockwise)}
     on.keydown.escape={play.cancel_drag(index)}
   >
     // The pointer is measured from this circle's box, so that the box's middle is the axle.
