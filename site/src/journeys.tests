@@ -115,3 +115,10 @@ test "the stones and the buttons are all in view, in any shape of window" {
     expect box.y >= 0.0 and box.y + box.height <= F64(height)
   }
 }
+
+test "a small phone on its side doesn't cut off the town's name" {
+  tab = open_blank_tab()
+  tab.resize(568, 260)
+  tab.visit("/")
+  expect tab.bounding_box(css("h2")).y >= 0.0
+}
