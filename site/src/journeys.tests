@@ -1,6 +1,6 @@
 // Whole games, judged only by what the page draws and says.
 import random
-import test_tabs { BrowserTab, css, open_blank_tab, open_tab, wait }
+import test_tabs { BoundingBox, BrowserTab, css, open_blank_tab, open_tab, wait }
 import ./helpers { angles, lamps, make_turns, message, open_muted, scoops, tally }
 import ./rules/sides { Side }
 import ./words { letter }
@@ -121,4 +121,29 @@ test "a small phone on its side doesn't cut off the town's name" {
   tab.resize(568, 260)
   tab.visit("/")
   expect tab.bounding_box(css("h2")).y >= 0.0
+}
+
+fn is_inside(box: BoundingBox, frame: BoundingBox) -> Bool {
+  is_across = frame.x <= box.x and box.x + box.width <= frame.x + frame.width
+  is_across and frame.y <= box.y and box.y + box.height <= frame.y + frame.height
+}
+
+// The smallest of these are laptops at 300% and 400% zoom. The page may scroll there.
+test "in a window of any size, nothing is cut off, and no stone or button is covered" {
+  set_time_limit(3m)
+  tab = open_blank_tab()
+  tab.resize(1280, 650)
+  tab.visit("/?town={each(1, 17, 18)}")
+  for width in [240, 320, 427, 568, 844] {
+    for height in [162, 217, 260, 330, 480] {
+      tab.resize(width, height)
+      (page, panel) = (tab.bounding_box(css("main")), tab.bounding_box(css(".panel")))
+      expect page.x == 0.0 and page.y == 0.0 and is_inside(panel, page)
+      expect tab.bounding_boxes(css(".panel :is(h2, dd, button)")).all(box => is_inside(box, panel))
+      (stones, buttons) =
+        (tab.bounding_boxes(css(".handle")), tab.bounding_boxes(css("header button")))
+      expect (stones + buttons).all(box => is_inside(box, page) and not box.overlaps(panel))
+      expect stones.all(box => box.width >= 24.0 and not buttons.any(it => it.overlaps(box)))
+    }
+  }
 }
