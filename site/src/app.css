@@ -1,8 +1,10 @@
-/* In a wide window the panel floats on the left, and the header lies over the sky. */
+/* In a wide window the panel floats on the left, and the header lies over the sky. The page fills
+   the window, and scrolls only if that's too small for the panel and the stones. */
 main {
   display: grid;
-  grid-template: minmax(0, 1fr) / min(22.5rem, 42vw) minmax(0, 1fr);
-  height: 100dvh;
+  grid-template: 1fr / clamp(17.5rem, 42vw, 22.5rem) minmax(0, 1fr);
+  min-width: 33rem;
+  min-height: 100dvh;
   overflow: clip;
 }
 
@@ -19,7 +21,7 @@ header {
 
 header button { pointer-events: auto; min-width: 2.5rem; min-height: 2.5rem }
 h1 { margin: 0 auto 0 0; font-size: 1.6rem; color: #fff3da; text-shadow: 0 1px 10px #1a1030 }
-.stage { grid-area: 1 / 2 }
+.stage { grid-area: 1 / 2; contain: size }
 .dock { z-index: 1; grid-area: 1 / 1; align-self: center; padding-left: 1.5rem }
 
 @media (max-height: 30rem) {
@@ -30,7 +32,7 @@ h1 { margin: 0 auto 0 0; font-size: 1.6rem; color: #fff3da; text-shadow: 0 1px 1
 
 /* In a tall window, the panel goes along the bottom. */
 @media (orientation: portrait) {
-  main { grid-template: auto minmax(0, 1fr) auto / minmax(0, 1fr) }
+  main { grid-template: auto minmax(13rem, 1fr) auto / minmax(0, 1fr); min-width: 19rem }
   header { padding: 0.6rem 0.75rem 0 1rem }
   h1 { font-size: 1.15rem }
   .stage { grid-area: 2 / 1 }
