@@ -11,6 +11,15 @@ There are eighteen named towns, which take from 2 to 50 turns, and after those t
 
 Without `--scripts`, the tests that look at screenshots are left out.
 
+## Questions for the owner
+
+The spec doesn't settle these.
+
+- **Should one slip be able to cost a long game?** After a Restart by mistake, one turn, a reload or a visit to another town makes it final. Holding U takes back every turn, and there's no Redo. Restart could ask first, or the old attempt could be saved.
+- **Should Restart forget hints?** It does, so a player can copy the hints down, restart and earn three lamps. If it didn't, one hint would hold a town at one lamp for good. Pressing Enter twice on Next takes a hint in the next town, which only Restart clears.
+- **Should a long drag stop at a sealing notch that it passes?** One of three quarters of a circle doesn't, since it counts as one turn the other way. Stopping there would seal the town in a place where the player didn't let go.
+- **Should the player be told when a save can't be read?** The page starts afresh, with no lamps and no message, even if only one entry is damaged. The browser keeps the old text under `progress.unread`, but the page has no way to bring it back.
+
 ## How to play
 
 - Drag a stone round, or tap its right side to turn it clockwise and its left side to turn it back. By keyboard, Tab to a stone and use the left and right arrows. `?` lists the other keys.
@@ -52,11 +61,12 @@ A town that's dug goes through the proved solver before it's shown. That the dig
 - That the markup says what the rules do: the scoops, the marks, the open tunnels, the counts and the lamps. Tests play the first twenty towns by following the hints, and play five at random while reading the markup back.
 - That the player sees it. Tests read the pixels of screenshots, in a few towns. Each stone is painted in its own space, at rest and while it's dragged. Rock hides a sealed tunnel and wind fills an open one. The rooms light up when the town is sealed, and the panel shows its lamps. Just the blockers turn red, just the hinted stone turns green, and its arrow points the right way.
 - That the named towns and town 19 haven't changed.
-- Taps, drags, interrupted drags, two fingers at once, the keys, and the layout in five shapes of window.
+- Taps that slip, drags, interrupted drags, two fingers at once, and the keys. The keys are left to the browser while Alt, Ctrl or Meta is held.
+- That everything is in view in five common shapes of window. In 25 smaller ones, where the page may scroll, no stone or button is cut off or covered.
 
 **Not checked**
 
-The tests' browser doesn't play CSS animations, so nothing checks how long a fade takes, or which way the wind's dashes and the hint's arrow travel. Nothing checks how the sounds sound, and nobody has tried the page with a screen reader.
+The tests' browser doesn't play CSS animations, so nothing checks how long a fade takes, or which way the wind's dashes and the hint's arrow travel. No test wakes an old page by the browser's Back button. Nothing checks how the sounds sound, and nobody has tried the page with a screen reader.
 
 ## The code
 
