@@ -32,13 +32,14 @@ const fewest: [Int] = [2, 4]
 
 data Play { turns: List<Turn> = [], is_hinted: Bool = false }
 
-// What a tab has to itself. The plays and the lamps are the same in both.
-data Tab { town: Int = 0, before_restart: Play? = none }
+// All that a tab has to itself is its town. The rest is the same in both.
+data Tab { town: Int = 0 }
 
 data Model {
   front: Tab = Tab {},
   behind: Tab = Tab {},
   plays: List<Play> = [Play {}, Play {}],
+  before_restart: List<Play?> = [none, none],
   lamps: List<Int> = [0, 0],
 }
 
@@ -51,28 +52,28 @@ fn Model.board(self) -> Board {
 fn Model.turn(edit self, turn: Turn) {
   if @board().is_sealed() or not @board().is_free(turn.stone) { return }
   @plays[@front.town].turns.push(turn)
-  @front.before_restart = none
   if not @board().is_sealed() { return }
+  @before_restart[@front.town] = none
   play = @plays[@front.town]
   earned = if play.is_hinted { 1 } else if play.turns.size > fewest[@front.town] { 2 } else { 3 }
   @lamps[@front.town] = max(@lamps[@front.town], earned)
 }
 
-fn Model.undo(edit self) {
-  if @plays[@front.town].turns.pop() is not none { return }
-  if @front.before_restart.take() is some(earlier) { @plays[@front.town] = earlier }
+// Returns whether that brought an earlier game back.
+fn Model.undo(edit self) -> Bool {
+  if @plays[@front.town].turns.pop() is not none { return false }
+  @plays[@front.town] = @before_restart[@front.town].take() else return false
+  true
 }
 
 fn Model.hint(edit self) {
   if @board().is_sealed() { return }
   @plays[@front.town].is_hinted = true
-  if edit @front.before_restart is some(earlier) { earlier.is_hinted = true }
-  if @behind.town != @front.town { return }
-  if edit @behind.before_restart is some(earlier) { earlier.is_hinted = true }
+  if edit @before_restart[@front.town] is some(earlier) { earlier.is_hinted = true }
 }
 
 fn Model.restart(edit self) {
-  if not @plays[@front.town].turns.is_empty() { @front.before_restart = @plays[@front.town] }
+  if not @plays[@front.town].turns.is_empty() { @before_restart[@front.town] = @plays[@front.town] }
   @plays[@front.town] = Play {}
 }
 
@@ -90,27 +91,21 @@ fn take_step(tab: BrowserTab, edit model: Model, step: Step, stray: Turn) {
     }
     :undo => {
       tab.press("u")
-      model.undo()
+      is_back = model.undo()
+      expect tab.has_text(css(".message"), "The earlier game is back.") == is_back
     }
     :restart => {
       tab.press("r")
       model.restart()
     }
-    :reload => {
-      tab.reload()
-      model.front.before_restart = none
-    }
+    :reload => tab.reload()
     :same_town => choose_town(tab, named[model.front.town].name)
     :other_town => {
       model.front.town = 1 - model.front.town
-      model.front.before_restart = none
       choose_town(tab, named[model.front.town].name)
     }
     :other_tab => model.front = replace(edit model.behind, copy model.front)
   }
-
-  // A stone that's turned in one tab is turned in both.
-  if not model.plays[model.behind.town].turns.is_empty() { model.behind.before_restart = none }
 }
 
 fn expect_agreement(tab: BrowserTab, model: Model) {
@@ -120,7 +115,7 @@ fn expect_agreement(tab: BrowserTab, model: Model) {
   expect lamps(tab) == "{model.lamps[model.front.town]} of 3 lamps"
   expect tab.count(css(".rooms.lit")) == if board.is_sealed() { 1 } else { 0 }
   expect tab.is_enabled("Undo")
-    == (not play.turns.is_empty() or model.front.before_restart is not none)
+    == (not play.turns.is_empty() or model.before_restart[model.front.town] is not none)
   expect tab.is_enabled("Restart") == (not play.turns.is_empty() or play.is_hinted)
 
   // Lamps only show the best attempt, so it's the praise that shows whether this one was hinted.
@@ -138,4 +133,26 @@ test "the page agrees with a plain model of positions, hints and lamps" {
     take_step(tabs[0], edit model, step, stray)
     expect_agreement(tabs[0], model)
   }
+}
+
+// Random steps seldom get back to a game that's been put aside, so this goes there each time.
+test "whatever three steps follow a Restart, Undo leads back to the game that the model kept" {
+  set_time_limit(3m)
+  var model = Model {}, tabs = [open_muted(1), open_tab("/?town=1")]
+  var steps: List<Step> = [:wise_turn, :restart]
+  for _ in 0..3 {
+    steps.push(each(Step.wise_turn, :hint, :restart, :reload, :other_town, :other_tab))
+  }
+
+  stray = Turn { stone: 1, way: :counterclockwise }
+  for step in steps {
+    if step == :other_tab { tabs.reverse() }
+    take_step(tabs[0], edit model, step, stray)
+  }
+
+  expect_agreement(tabs[0], model)
+  if model.front.town != 0 { take_step(tabs[0], edit model, :other_town, stray) }
+  while model.before_restart[0] is not none { take_step(tabs[0], edit model, :undo, stray) }
+  take_step(tabs[0], edit model, :wise_turn, stray)
+  expect_agreement(tabs[0], model)
 }
