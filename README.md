@@ -15,7 +15,6 @@ Without `--scripts`, the tests that look at screenshots are left out.
 
 The spec doesn't settle these.
 
-- **Should one slip be able to cost a long game?** After a Restart by mistake, one turn, a reload or a visit to another town makes it final. Holding U takes back every turn, and there's no Redo. Restart could ask first, or the old attempt could be saved.
 - **Should Restart forget hints?** It does, so a player can copy the hints down, restart and earn three lamps. If it didn't, one hint would hold a town at one lamp for good. Pressing Enter twice on Next takes a hint in the next town, which only Restart clears.
 - **Should a long drag stop at a sealing notch that it passes?** One of three quarters of a circle doesn't, since it counts as one turn the other way. Stopping there would seal the town in a place where the player didn't let go.
 - **Should the player be told when a save can't be read?** The page starts afresh, with no lamps and no message, even if only one entry is damaged. The browser keeps the old text under `progress.unread`, but the page has no way to bring it back.
@@ -24,7 +23,8 @@ The spec doesn't settle these.
 
 - Drag a stone round, or tap its right side to turn it clockwise and its left side to turn it back. By keyboard, Tab to a stone and use the left and right arrows. `?` lists the other keys.
 - A stone has four notches, and each notch is one turn. A drag counts the shorter way round to where you let go, and half a circle counts the way that you dragged. If a notch on that way seals the town, the stone stops there. Refused turns and undone turns don't count.
-- A town earns one lamp for being sealed, two if no hint was taken, and three if it also took the fewest turns. Restart begins a clean attempt, and Undo brings the old one back until you turn a stone, reload or go to another town. A hint that's taken in between counts against the old attempt too.
+- A town earns one lamp for being sealed, two if no hint was taken, and three if it also took the fewest turns.
+- Restart puts the game aside. Each town keeps one such game, through reloads and visits to other towns, and in every tab. Undo first takes back the new attempt's turns, and then brings the old game back, whole. The old game is dropped only when the new attempt seals the town, or when Restart puts aside another game of at least one turn. Its own hints come back with it, and a hint that's taken in its town meanwhile counts against it too.
 - Any town can be played at any time. The browser keeps your lamps and your position in each. Two tabs in the same town show the same game. An address such as `?town=23` is the same town for everyone.
 
 ## The rules, and how they're kept

@@ -63,10 +63,16 @@ view Message() {
         {words.refusal(stone, blockers)}
       </span>
       some(:hinted(hint)) => <span class="advice">{words.advice(hint)}</span>
-      none if play.is_sealed => <span class="praise">
-        {words.praise(play.lamps_earned, play.game)}
-      </span>
+      some(:brought_back) => {
+        "The earlier game is back."
+        if play.is_sealed { " "<Praise/> }
+      }
+      none if play.is_sealed => <Praise/>
       none => "{play.place.saying}"
     }
   </p>
+}
+
+view Praise() {
+  <span class="praise">{words.praise(play.lamps_earned, play.game)}</span>
 }

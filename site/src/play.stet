@@ -5,7 +5,7 @@ import ./motion
 import ./rules/atlas
 import ./rules/board { Turn }
 import ./rules/game { Game, Hint }
-import ./rules/progress { Attempt, Progress }
+import ./rules/progress { Attempt, Origin, Progress }
 import ./rules/town { Town }
 import ./scene/drag
 import ./scene/shapes { notch_degrees }
@@ -13,7 +13,7 @@ import ./scene/swing { Swing }
 import ./sound
 
 // What the page is pointing out. It's about one position, so it goes when any stone turns.
-pub type Remark = refused(stone: Int, blockers: List<Int>) | hinted(Hint)
+pub type Remark = refused(stone: Int, blockers: List<Int>) | hinted(Hint) | brought_back
 
 const rattle_speed = 150.0
 
@@ -25,12 +25,9 @@ pub var game = attempt_in(@number).replay(@place.town())
 var is_hinted = attempt_in(@number).is_hinted
 pub var remark: Remark? = none
 
-// Restart is easy to press by mistake, so until the next turn, Undo brings this attempt back.
-var abandoned: Attempt? = none
-
 pub live is_sealed = @game.board.is_sealed()
 pub live lamps_earned = progress.lamps_for(@game, @is_hinted)
-pub live can_undo = not @game.turns.is_empty() or @abandoned is not none
+pub live can_undo = not @game.turns.is_empty() or @saved.value.put_aside.has(@number)
 pub live can_restart = not @game.turns.is_empty() or @is_hinted
 
 // A mark is never left over from another position, and a hint is never shown without counting.
@@ -38,7 +35,7 @@ tested claim match @remark {
   some(:refused(stone, blockers)) =>
     not blockers.is_empty() and blockers == @game.board.blockers(stone)
   some(:hinted(hint)) => @is_hinted and @game.hint() == hint
-  none => true
+  some(:brought_back) | none => true
 }
 
 fn attempt_in(town: Int) -> Attempt { @saved.value.attempt_in(town) }
@@ -50,10 +47,9 @@ fn first_number() -> Int {
 }
 
 pub fn visit(town: Int) {
-  if town != @number { @abandoned = none }
   @number = town
   @place = atlas.place(town)
-  resume(@place.town(), attempt_in(town))
+  resume(@place.town(), attempt_in(town), :played_on)
   router.replace("?town={town}")
 }
 
@@ -64,15 +60,12 @@ pub fn move_on() {
 // Every save writes the whole attempt, so a tab that fell behind would erase another tab's turns.
 fn catch_up() {
   attempt = attempt_in(@number)
-  if attempt == current_attempt() { return }
-  if not attempt.turns.is_empty() { @abandoned = none }
-  if attempt.is_hinted { count_hint() }
-  show(@game.town, attempt)
+  if attempt != current_attempt() { show(@game.town, attempt) }
 }
 
-fn resume(town: Town, attempt: Attempt) {
+fn resume(town: Town, attempt: Attempt, origin: Origin) {
   show(town, attempt)
-  save()
+  save(origin)
 }
 
 fn show(town: Town, attempt: Attempt) {
@@ -82,9 +75,9 @@ fn show(town: Town, attempt: Attempt) {
   motion.stop()
 }
 
-fn save() {
+fn save(origin: Origin) {
   (town, attempt, earned) = (@number, current_attempt(), @lamps_earned)
-  @saved.change(it => it.record(town, attempt, earned))
+  @saved.change(it => it.record(town, attempt, earned, origin))
 }
 
 fn current_attempt() -> Attempt { Attempt.of(@game, @is_hinted) }
@@ -106,15 +99,15 @@ pub fn turn(wanted: Turn) {
 pub fn undo() {
   if @game.undo() is some(back) {
     after_turn(back)
-  } else if @abandoned.take() is some(attempt) {
-    resume(@game.town, attempt)
+  } else if @saved.value.put_aside.get(@number) is some(earlier) {
+    resume(@game.town, earlier, :brought_back)
+    @remark = :brought_back
   }
 }
 
 fn after_turn(made: Turn) {
   @remark = none
-  @abandoned = none
-  save()
+  save(:played_on)
   sound.grind()
   if @is_sealed { sound.chime() }
 
@@ -150,19 +143,12 @@ pub fn cancel_drag(stone: Int) {
 }
 
 pub fn restart() {
-  if not @game.turns.is_empty() { @abandoned = current_attempt() }
-  resume(@game.town, Attempt {})
+  resume(@game.town, Attempt {}, :restarted(current_attempt()))
 }
 
 pub fn ask_for_hint() {
   hint = @game.hint() else return
   @remark = :hinted(hint)
-  count_hint()
-  save()
-}
-
-// A hint also counts against the attempt that Undo could bring back.
-fn count_hint() {
   @is_hinted = true
-  if edit @abandoned is some(attempt) { attempt.is_hinted = true }
+  save(:played_on)
 }

@@ -69,7 +69,7 @@ test "a save from the first release is still read" {
   expect message(tab) == "Sealed in 4 turns. Do it without a hint to earn a second lamp."
 }
 
-test "Undo takes back a Restart, until another turn is made" {
+test "Undo takes back a Restart, even after another turn is made" {
   tab = open_tab("/")
   make_turns(tab, "B< B<")
   tab.click("Restart")
@@ -78,7 +78,9 @@ test "Undo takes back a Restart, until another turn is made" {
   tab.click("Restart")
   make_turns(tab, "B>")
   tab.click("Undo")
-  expect scoops(tab, 1) == [:south] and tab.is_disabled("Undo")
+  expect scoops(tab, 1) == [:south] and tally(tab)[1] == "0"
+  tab.click("Undo")
+  expect scoops(tab, 1) == [:north] and tally(tab)[1] == "2"
 }
 
 test "a hint that's taken after a Restart still counts when the Restart is undone" {
@@ -150,7 +152,7 @@ test "turns in a save that the rules refuse are left out" {
   tab = open_tab("/")
   turns = [0, 7, -1, 1].map(stone => Turn { stone, way: :clockwise })
   var forged = Progress {}
-  forged.record(1, Attempt { turns }, 0)
+  forged.record(1, Attempt { turns }, 0, :played_on)
   tab.store(:local, "progress", json.encode(forged))
   tab.reload()
   expect tally(tab) == ["1 of 1", "1", "2"] and scoops(tab, 1) == [:west]

@@ -17,9 +17,14 @@ pub data Progress {
   town: Int = 1,
   attempts: Map<Int, Attempt> = Map(),
   lamps: Map<Int, Lamps> = Map(),
+  // Restart is easy to press by mistake, so each town keeps the game that it last put aside.
+  put_aside: Map<Int, Attempt> = Map(),
 }
 
 Progress is Json
+
+// How an attempt follows from the one before it in the same town.
+pub type Origin = played_on | restarted(earlier: Attempt) | brought_back
 
 // One lamp is for sealing the town, two for doing it unaided, and three for wasting no turn either.
 pub fn lamps_for(game: Game, is_hinted: Bool) -> Lamps {
@@ -52,7 +57,7 @@ pub fn Progress.visited(self, current: Int) -> List<Int> {
   (@attempts.keys().filter(town => town != current) + [current]).sorted()
 }
 
-pub fn Progress.record(edit self, town: Int, attempt: Attempt, earned: Lamps) {
+pub fn Progress.record(edit self, town: Int, attempt: Attempt, earned: Lamps, origin: Origin) {
   // Lamps that have been earned are never lost.
   claim @lamps_in(town) == max(old @lamps_in(town), earned)
   claim every other: Int { other == town or @lamps_in(other) == old @lamps_in(other) }
@@ -64,9 +69,28 @@ pub fn Progress.record(edit self, town: Int, attempt: Attempt, earned: Lamps) {
     other == town or @attempts.get(other) == old @attempts.get(other)
   }
 
+  // A game that's put aside stays in its town, with every turn, until it's brought back, the town
+  // is sealed, or Restart puts aside another that has a turn. Any hint meanwhile counts against it.
+  spec waiting = match origin {
+    :restarted(earlier) if earlier.turns.size > 0 => some(earlier)
+    else => old @put_aside.get(town)
+  }
+
+  claim @put_aside.has(town) == (waiting is not none and origin != :brought_back and earned == 0)
+  claim if @put_aside.get(town) is some(kept) and waiting is some(game) {
+    kept.turns == game.turns and kept.is_hinted == (game.is_hinted or attempt.is_hinted)
+  }
+
+  claim every other: Int {
+    other == town or @put_aside.get(other) == old @put_aside.get(other)
+  }
+
   @town = town
   @attempts[town] = attempt
   if earned > @lamps_in(town) { @lamps[town] = earned }
+  if origin is :restarted(earlier) and not earlier.turns.is_empty() { @put_aside[town] = earlier }
+  if origin == :brought_back or earned > 0 { _ = @put_aside.swap_remove(town) }
+  if attempt.is_hinted and edit @put_aside.get(town) is some(kept) { kept.is_hinted = true }
 }
 
 pub fn Attempt.of(game: Game, is_hinted: Bool) -> Attempt {
@@ -98,13 +122,23 @@ spec fn without_refused(start: Board, turns: [Turn]) -> [Turn] {
 }
 
 // However long a game is, it comes back just as it was left.
-pub proof fn comes_back(before: Progress, town: Int, game: Game, is_hinted: Bool, earned: Lamps) {
-  spec attempt = recorded(before, town, Attempt.of(game, is_hinted), earned).attempt_in(town)
+pub proof fn comes_back(before: Progress, town: Int, game: Game, is_hinted: Bool, earned: Lamps, origin: Origin) {
+  spec attempt = recorded(before, town, Attempt.of(game, is_hinted), earned, origin).attempt_in(town)
   claim attempt.replay(game.town) == game and attempt.is_hinted == is_hinted
 }
 
-fn recorded(take progress: Progress, town: Int, attempt: Attempt, earned: Lamps) -> Progress {
-  progress.record(town, attempt, earned)
+// A stray Restart, and whatever play follows it short of sealing the town, costs no turn of the
+// game. Nor is it a way to earn more than one lamp with a hint.
+pub proof fn outlasts_restart(before: Progress, town: Int, game: Game, is_hinted: Bool, later: Attempt) {
+  require game.turns.size > 0
+  spec restarted = recorded(before, town, Attempt {}, 0, :restarted(Attempt.of(game, is_hinted)))
+  claim recorded(restarted, town, later, 0, :played_on).put_aside.get(town) is some(kept)
+    and kept.replay(game.town) == game
+    and (lamps_for(game, kept.is_hinted) <= 1 or not (is_hinted or later.is_hinted))
+}
+
+fn recorded(take progress: Progress, town: Int, attempt: Attempt, earned: Lamps, origin: Origin) -> Progress {
+  progress.record(town, attempt, earned, origin)
   progress
 }
 

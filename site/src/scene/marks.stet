@@ -22,6 +22,7 @@ pub view Marks(remark: Remark, board: Board) {
         <TurnArrow way={hint.turn.way}/>
       </g>
     }
+    :brought_back => {}
   }
 }
 
