@@ -1,5 +1,6 @@
 // Keys that are held down, or pressed once too often.
-import test_tabs { BrowserTab, css }
+import test_tabs { BrowserTab }
+import ./commands
 import ./helpers { make_turns, open_muted, tally }
 
 with test_tabs
@@ -17,5 +18,45 @@ test "a held U undoes once, and each quick press counts" {
   hold(tab, "u")
   expect tally(tab)[1] == "3"
   for _ in 0..2 { tab.press("u") }
+  expect tally(tab)[1] == "1"
+}
+
+// Two towns are sealed, so that Undo, Next and the sound's switch could all act more than once.
+fn open_sealed() -> BrowserTab {
+  tab = open_muted(2)
+  make_turns(tab, "A< B> B> C>")
+  tab.visit("/?town=1")
+  make_turns(tab, "B< B< B< A>")
+  tab
+}
+
+fn expect_to_act_once(tab: BrowserTab, key: Str) {
+  tab.key_down(key)
+  pressed = tab.screen()
+  for _ in 0..3 {
+    tab.key_repeat(key)
+    expect tab.screen() == pressed
+  }
+
+  tab.key_up(key)
+}
+
+test "no shortcut acts again while it's held" {
+  set_time_limit(2m)
+  expect_to_act_once(open_sealed(), commands.all[each(0..commands.all.size)].keys)
+}
+
+test "a key that's held on Undo undoes once, and each quick press or click counts" {
+  tab = open_sealed()
+  key = each("enter", "space")
+  tab.focus("Undo")
+  expect_to_act_once(tab, key)
+  expect tally(tab)[1] == "3"
+  if each(true, false) {
+    tab.double_click("Undo")
+  } else {
+    for _ in 0..2 { tab.press(key) }
+  }
+
   expect tally(tab)[1] == "1"
 }
