@@ -31,10 +31,12 @@ fn run(deed: Deed) {
 view Page() {
   var listener = shortcuts.Listener()
 
-  <main
-    class="dark"
-    on.keydown={if @listener.press(event, commands.all) is some(deed) { run(deed) }}
-  >
+  // A key that's held acts once, or U would take back a whole game in a second.
+  fn press(event: KeyEvent) {
+    if @listener.press(event, commands.all) is some(deed) and not event.repeat { run(deed) }
+  }
+
+  <main class="dark" on.keydown={press(event)}>
     <header>
       <h1>"Roll the Stone Doors"</h1>
       <button
