@@ -1,7 +1,7 @@
 // Keys that are held down, or pressed once too often.
-import test_tabs { BrowserTab }
+import test_tabs { BrowserTab, css }
 import ./commands
-import ./helpers { make_turns, open_muted, tally }
+import ./helpers { lamps, make_turns, open_muted, tally }
 
 with test_tabs
 
@@ -59,4 +59,22 @@ test "a key that's held on Undo undoes once, and each quick press or click count
   }
 
   expect tally(tab)[1] == "1"
+}
+
+test "Enter or Space on Next, twice or held, takes no hint in the next town" {
+  tab = open_muted(1)
+  make_turns(tab, "B> A>")
+  tab.focus("Next")
+  key = each("enter", "space")
+  is_held = each(false, true)
+  if is_held {
+    hold(tab, key)
+  } else {
+    for _ in 0..2 { tab.press(key) }
+  }
+
+  expect tab.has_text(css("h2"), "Three Sisters")
+  expect tally(tab)[1] == "0" and tab.count(css(".hint")) == 0
+  make_turns(tab, "A< B> B> C>")
+  expect lamps(tab) == "3 of 3 lamps"
 }
