@@ -78,3 +78,30 @@ test "Enter or Space on Next, twice or held, takes no hint in the next town" {
   make_turns(tab, "A< B> B> C>")
   expect lamps(tab) == "3 of 3 lamps"
 }
+
+test "however Next is pressed, no Enter or Space after it changes the next town, in any state" {
+  set_time_limit(2m)
+  tab = open_muted(2)
+  make_turns(tab, each("", "A<", "A< B> B> C>"))
+  tab.visit("/?town=1")
+  make_turns(tab, "B> A>")
+  first = each("enter", "space", "n", "click")
+  if first == "click" { tab.click("Next") } else { tab.press_in("Next", first) }
+  expect tab.has_text(css("h2"), "Three Sisters")
+  arrived = (tab.screen(), tab.stored(:local, "progress"))
+  for key in ["enter", "space"] {
+    tab.press(key)
+    hold(tab, key)
+    expect (tab.screen(), tab.stored(:local, "progress")) == arrived
+  }
+}
+
+test "straight after Next, a hint can still be asked for in every way" {
+  tab = open_muted(1)
+  make_turns(tab, "B> A>")
+  if each(true, false) { tab.click("Next") } else { tab.press_in("Next", "enter") }
+  keys = each("", "h", "tab enter", "tab space")
+  if keys.is_empty() { tab.click("Hint") }
+  for key in keys.words() { tab.press(key) }
+  expect tab.count(css(".hint")) == 1
+}
