@@ -24,6 +24,7 @@ The spec doesn't settle these.
 - Drag a stone round, or tap its right side to turn it clockwise and its left side to turn it back. By keyboard, Tab to a stone and use the left and right arrows. `?` lists the other keys, each of which acts once however long it's held.
 - A stone has four notches, and each notch is one turn. A drag counts the shorter way round to where you let go, and half a circle counts the way that you dragged. If a notch on that way seals the town, the stone stops there. Refused turns and undone turns don't count.
 - A town earns one lamp for being sealed, two if no hint was taken, and three if it also took the fewest turns.
+- After Next, the focus is on the panel and not on Hint, so a second Enter or Space does nothing to the game.
 - Restart puts the game aside. Each town keeps one such game, through reloads and visits to other towns, and in every tab. Undo first takes back the new attempt's turns, and then brings the old game back, whole. The old game is dropped only when the new attempt seals the town, or when Restart puts aside another game of at least one turn. Its own hints come back with it, and a hint that's taken in its town meanwhile counts against it too.
 - Any town can be played at any time. The browser keeps your lamps and your position in each. Two tabs in the same town show the same game. An address such as `?town=23` is the same town for everyone.
 

@@ -5,7 +5,7 @@ import ./play
 import ./words
 
 pub view Panel() {
-  <section class="panel" aria-label="This town">
+  <section class="panel" aria-label="This town" tabindex="-1">
     <div class="title">
       <h2><small>"Town {play.number}"</small>{play.place.name}</h2>
       <LampRow lit={play.saved.value.lamps_in(play.number)}/>
@@ -27,14 +27,14 @@ pub view Panel() {
   </section>
 }
 
-// It's one button, so that it keeps the focus. A hint costs lamps, so a double click on Next
-// mustn't ask for one.
+// A hint costs lamps, so a second click or key on Next mustn't ask for one. Each town has a button
+// of its own, and when the last town's goes, its focus passes to the panel.
 view Onward() {
   fn go_on() {
     if play.is_sealed { play.move_on() } else { play.ask_for_hint() }
   }
 
-  <button class.primary={play.is_sealed} on.click={if event.click_count < 2 { go_on() }}>
+  <button key={play.number} class.primary={play.is_sealed} on.click={if event.click_count < 2 { go_on() }}>
     if play.is_sealed {
       "Next"<Icon name={icons.arrow_right}/>
     } else {
