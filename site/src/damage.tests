@@ -7,8 +7,8 @@ with test_tabs
 const partly_lost = "Some saved progress couldn't be read. The rest has been kept."
 const all_lost = "Your saved progress couldn't be read, so the game starts afresh."
 
-fn open_with(save: Str?) -> BrowserTab {
-  tab = open_blank_tab()
+fn open_with(save: Str?, browser: Str = "tab") -> BrowserTab {
+  tab = open_blank_tab(browser: browser)
   tab.store(:local, "sound", "false")
   tab.store(:local, "progress", save)
   tab.visit("/")
@@ -63,4 +63,74 @@ test "a save that can't be split into entries starts afresh, and the player is t
 test "a first visit has no warning, and nor has a good save from an earlier version" {
   old_save = `{"town":2,"attempts":[[2,{"turns":[],"is_hinted":true}]],"lamps":[[1,3]]}`
   expect warning(open_with(if each(true, false) { old_save } else { none })) == ""
+}
+
+// The last town, and then two each of games, games put aside and lamps.
+const good_entries: List<Text> = [
+  "2",
+  `[1,{"turns":[{"stone":1,"way":"clockwise"}],"is_hinted":true}]`,
+  `[2,{"turns":[{"stone":0,"way":"clockwise"}],"is_hinted":false}]`,
+  `[1,{"turns":[{"stone":1,"way":"counterclockwise"}],"is_hinted":true}]`,
+  `[2,{"turns":[{"stone":0,"way":"counterclockwise"}],"is_hinted":true}]`,
+  "[1,3]",
+  "[2,1]",
+]
+
+// An empty entry is left out.
+fn save_with(at: Int, entry: Str) -> Text {
+  var entries = good_entries
+  entries[at] = entry
+  lists = entries[1..].chunks(2).map(pair => pair.filter(it => not it.is_empty()).join(","))
+  town = if entries[0].is_empty() { "" } else { `"town":` + entries[0] + "," }
+  "\{{town}\"attempts\":[{lists[0]}],\"put_aside\":[{lists[1]}],\"lamps\":[{lists[2]}]}"
+}
+
+// Both show the same game and, once they've saved, hold the same progress.
+fn expect_same_progress(damaged: BrowserTab, good: BrowserTab) {
+  shown = css(".panel :is(h2, dd, button:enabled)")
+  expect damaged.texts(shown) == good.texts(shown) and lamps(damaged) == lamps(good)
+  text = damaged.stored(:local, "progress")
+  for tab in [damaged, good] { tab.press("h") }
+  expect damaged.stored(:local, "progress") == good.stored(:local, "progress")
+  expect damaged.stored(:local, "progress.unread") == text and warning(damaged) == ""
+}
+
+test "a save with any one entry damaged opens just as it would without that entry" {
+  set_time_limit(2m)
+  at = each(0..good_entries.size)
+  junk = each("null", "-1", `"x"`, "[2]", "[2,4]", "[0,3]", `[2,{"turns":[1],"turns":7}]`)
+  (damaged, good) = (open_with(save_with(at, junk)), open_with(save_with(at, ""), browser: "good"))
+  expect warning(damaged) == partly_lost and warning(good) == ""
+  expect_same_progress(damaged, good)
+}
+
+test "the same goes for damage that's done while the page is open, whether or not it hears" {
+  set_time_limit(2m)
+  damaged = open_with(each("\{}", "["))
+  good = open_with("\{}", browser: "good")
+  at = each(1, 4, 5)
+  is_heard = each(true, false)
+  damaged.store(:local, "progress", save_with(at, "[2]"), is_heard: is_heard)
+  good.store(:local, "progress", save_with(at, ""), is_heard: is_heard)
+  if is_heard { expect warning(damaged) == partly_lost }
+  expect_same_progress(damaged, good)
+}
+
+test "a list of games that isn't a list costs neither the lamps nor the last town" {
+  tab = open_with(`{"town":2,"attempts":7,"put_aside":{},"lamps":[[2,3]]}`)
+  expect tab.has_text(css("h2"), "Three Sisters") and lamps_on_map(tab) == "030"
+  expect warning(tab) == partly_lost
+}
+
+test "the good entries of a damaged save outlast a spell of full storage" {
+  save = save_with(1, "[2]")
+  tab = open_with(save)
+  tab.set_storage_full(true)
+  make_turns(tab, "A>")
+  expect lamps_on_map(tab) == "310"
+  tab.set_storage_full(false)
+  make_turns(tab, "A>")
+  tab.reload()
+  expect tally(tab)[1] == "3" and lamps_on_map(tab) == "310" and warning(tab) == ""
+  expect tab.stored(:local, "progress.unread") == save
 }
