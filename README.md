@@ -17,7 +17,6 @@ The spec doesn't settle these.
 
 - **Should Restart forget hints?** It does, so a player can copy the hints down, restart and earn three lamps. If it didn't, one hint would hold a town at one lamp for good. Pressing Enter twice on Next takes a hint in the next town, which only Restart clears.
 - **Should a long drag stop at a sealing notch that it passes?** One of three quarters of a circle doesn't, since it counts as one turn the other way. Stopping there would seal the town in a place where the player didn't let go.
-- **Should the player be told when a save can't be read?** The page starts afresh, with no lamps and no message, even if only one entry is damaged. The browser keeps the old text under `progress.unread`, but the page has no way to bring it back.
 
 ## How to play
 
@@ -27,6 +26,7 @@ The spec doesn't settle these.
 - After Next, the focus is on the panel and not on Hint, so a second Enter or Space does nothing to the game.
 - Restart puts the game aside. Each town keeps one such game, through reloads and visits to other towns, and in every tab. Undo first takes back the new attempt's turns, and then brings the old game back, whole. The old game is dropped only when the new attempt seals the town, or when Restart puts aside another game of at least one turn. Its own hints come back with it, and a hint that's taken in its town meanwhile counts against it too.
 - Any town can be played at any time. The browser keeps your lamps and your position in each. Two tabs in the same town show the same game. An address such as `?town=23` is the same town for everyone.
+- If a save is damaged, only the entry that can't be read is left out: one town's game, its put-aside game or its lamps, or which town was last. An entry for a town that doesn't exist counts as damaged. A save that can't be split into entries starts afresh, though a page that's already open keeps what it had read. The page says that saved progress couldn't be read until it has written a good save, and the browser then keeps the damaged text under `progress.unread`.
 
 ## The rules, and how they're kept
 

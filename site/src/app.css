@@ -2,7 +2,7 @@
    the window, and scrolls only if that's too small for the panel and the stones. */
 main {
   display: grid;
-  grid-template: 1fr / clamp(17.5rem, 42vw, 22.5rem) minmax(0, 1fr);
+  grid-template: 1fr auto / clamp(17.5rem, 42vw, 22.5rem) minmax(0, 1fr);
   min-width: 33rem;
   min-height: 100dvh;
   overflow: clip;
@@ -22,7 +22,10 @@ header {
 header button { pointer-events: auto; min-width: 2.5rem; min-height: 2.5rem }
 h1 { margin: 0 auto 0 0; font-size: 1.6rem; color: #fff3da; text-shadow: 0 1px 10px #1a1030 }
 .stage { grid-area: 1 / 2; contain: size }
-.dock { z-index: 1; grid-area: 1 / 1; align-self: center; padding-left: 1.5rem }
+.dock { z-index: 1; grid-area: 1 / 1 / -1; align-self: center; padding-left: 1.5rem }
+
+/* Warnings take their room from the stage, so they cover no stone and move no button. */
+.warnings { z-index: 1; grid-area: 2 / 2; justify-self: center; width: min(100%, 32rem) }
 
 @media (max-height: 30rem) {
   header { padding: 0.5rem 0.75rem }
@@ -32,9 +35,10 @@ h1 { margin: 0 auto 0 0; font-size: 1.6rem; color: #fff3da; text-shadow: 0 1px 1
 
 /* In a tall window, the panel goes along the bottom. */
 @media (orientation: portrait) {
-  main { grid-template: auto minmax(13rem, 1fr) auto / minmax(0, 1fr); min-width: 19rem }
+  main { grid-template: auto minmax(13rem, 1fr) auto auto / minmax(0, 1fr); min-width: 19rem }
   header { padding: 0.6rem 0.75rem 0 1rem }
   h1 { font-size: 1.15rem }
   .stage { grid-area: 2 / 1 }
-  .dock { grid-area: 3 / 1; padding: 0 }
+  .warnings { grid-area: 3 / 1 }
+  .dock { grid-area: 4 / 1; padding: 0 }
 }

@@ -8,6 +8,7 @@ import ./play
 import ./scene/scene { Scene }
 import ./sound
 import ./town_map { TownMap }
+import ./warnings { Warnings }
 
 // No handler writes the saved progress but through `save`, which records one attempt.
 claim never uses Storage.set except [play.save, sound.toggle]
@@ -54,6 +55,7 @@ view Page() {
       <button on.click={run(:towns)}><Icon name={icons.map}/>"Towns"</button>
     </header>
     <div class="stage"><Scene/></div>
+    <div class="warnings"><Warnings/></div>
     <div class="dock"><Panel/></div>
     if @overlay == :towns { <TownMap on.close={@overlay = none}/> }
     if @overlay == :help { <Help on.close={@overlay = none}/> }

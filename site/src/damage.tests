@@ -90,7 +90,11 @@ fn expect_same_progress(damaged: BrowserTab, good: BrowserTab) {
   shown = css(".panel :is(h2, dd, button:enabled)")
   expect damaged.texts(shown) == good.texts(shown) and lamps(damaged) == lamps(good)
   text = damaged.stored(:local, "progress")
-  for tab in [damaged, good] { tab.press("h") }
+  for tab in [damaged, good] {
+    // Nothing is written unless it has changed, and one of these changes any game.
+    for key in ["h", "u"] { tab.press(key) }
+  }
+
   expect damaged.stored(:local, "progress") == good.stored(:local, "progress")
   expect damaged.stored(:local, "progress.unread") == text and warning(damaged) == ""
 }
@@ -110,10 +114,22 @@ test "the same goes for damage that's done while the page is open, whether or no
   good = open_with("\{}", browser: "good")
   at = each(1, 4, 5)
   is_heard = each(true, false)
+
+  // A tab that has missed a save writes over its own town's game, whether or not there's damage.
+  if not is_heard {
+    for tab in [damaged, good] { tab.visit("/?town=3") }
+  }
+
   damaged.store(:local, "progress", save_with(at, "[2]"), is_heard: is_heard)
   good.store(:local, "progress", save_with(at, ""), is_heard: is_heard)
   if is_heard { expect warning(damaged) == partly_lost }
   expect_same_progress(damaged, good)
+}
+
+test "a page that's open keeps the game that it had read before the damage" {
+  tab = open_with(save_with(0, "2"))
+  tab.store(:local, "progress", each("[", save_with(2, "[2]")))
+  expect tally(tab)[1] == "1" and lamps_on_map(tab) == "310" and warning(tab) == partly_lost
 }
 
 test "a list of games that isn't a list costs neither the lamps nor the last town" {
@@ -127,7 +143,11 @@ test "the good entries of a damaged save outlast a spell of full storage" {
   tab = open_with(save)
   tab.set_storage_full(true)
   make_turns(tab, "A>")
-  expect lamps_on_map(tab) == "310"
+  tab.click("Restart")
+  choose_town(tab, "Doorstep")
+  choose_town(tab, "Three Sisters")
+  tab.click("Undo")
+  expect tally(tab)[1] == "2" and lamps_on_map(tab) == "310"
   tab.set_storage_full(false)
   make_turns(tab, "A>")
   tab.reload()

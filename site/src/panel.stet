@@ -8,7 +8,7 @@ pub view Panel() {
   <section class="panel" aria-label="This town" tabindex="-1">
     <div class="title">
       <h2><small>"Town {play.number}"</small>{play.place.name}</h2>
-      <LampRow lit={play.saved.value.lamps_in(play.number)}/>
+      <LampRow lit={play.saved.lamps_in(play.number)}/>
     </div>
     <Tally/>
     <Message/>
@@ -34,7 +34,11 @@ view Onward() {
     if play.is_sealed { play.move_on() } else { play.ask_for_hint() }
   }
 
-  <button key={play.number} class.primary={play.is_sealed} on.click={if event.click_count < 2 { go_on() }}>
+  <button
+    key={play.number}
+    class.primary={play.is_sealed}
+    on.click={if event.click_count < 2 { go_on() }}
+  >
     if play.is_sealed {
       "Next"<Icon name={icons.arrow_right}/>
     } else {

@@ -6,6 +6,7 @@ import ./rules/atlas
 import ./rules/board { Turn }
 import ./rules/game { Game, Hint }
 import ./rules/progress { Attempt, Origin, Progress }
+import ./rules/saves
 import ./rules/town { Town }
 import ./scene/drag
 import ./scene/shapes { notch_degrees }
@@ -16,8 +17,24 @@ import ./sound
 pub type Remark = refused(stone: Int, blockers: List<Int>) | hinted(Hint) | brought_back
 
 const rattle_speed = 150.0
+const save_key = "progress"
 
-pub live saved = storage.slot("progress", Progress {}, on.outside_change: catch_up())
+live slot =
+  storage.slot(save_key, Progress {}, from_text: saves.read_whole, on.outside_change: catch_up())
+
+// The slot reports only the saves that it can read.
+live other_tabs = storage.watch(save_key, on.outside_change: catch_up())
+
+// While the save is damaged, the slot has the last one that it could read, if any. The next save
+// replaces the damaged text, which the slot then keeps under "progress.unread".
+var damaged_text = read_damaged_text()
+pub live is_damaged = @slot.is_unreadable
+
+pub live saved = if @damaged_text is some(text) {
+  saves.salvage(text, @slot.value)
+} else {
+  @slot.value
+}
 
 pub var number = first_number()
 pub var place = atlas.place(@number)
@@ -27,7 +44,7 @@ pub var remark: Remark? = none
 
 pub live is_sealed = @game.board.is_sealed()
 pub live lamps_earned = progress.lamps_for(@game, @is_hinted)
-pub live can_undo = not @game.turns.is_empty() or @saved.value.put_aside.has(@number)
+pub live can_undo = not @game.turns.is_empty() or @saved.put_aside.has(@number)
 pub live can_restart = not @game.turns.is_empty() or @is_hinted
 
 // A mark is never left over from another position, and a hint is never shown without counting.
@@ -38,11 +55,18 @@ tested claim match @remark {
   some(:brought_back) | none => true
 }
 
-fn attempt_in(town: Int) -> Attempt { @saved.value.attempt_in(town) }
+fn read_damaged_text() -> Text? {
+  // After a save that failed, the slot has the good entries already, and newer turns too.
+  if @slot.has_failed { return none }
+  text = try Storage.get(:local, save_key)
+  if saves.read_whole(text) is none { text } else { none }
+}
+
+fn attempt_in(town: Int) -> Attempt { @saved.attempt_in(town) }
 
 // A link to a town comes before the one that was played last.
 fn first_number() -> Int {
-  asked = [router.query("town")?.to_int() else 0, @saved.value.town]
+  asked = [router.query("town")?.to_int() else 0, @saved.town]
   asked.first_where(town => atlas.has(town)) else 1
 }
 
@@ -59,6 +83,7 @@ pub fn move_on() {
 
 // Every save writes the whole attempt, so a tab that fell behind would erase another tab's turns.
 fn catch_up() {
+  @damaged_text = read_damaged_text()
   attempt = attempt_in(@number)
   if attempt != current_attempt() { show(@game.town, attempt) }
 }
@@ -77,7 +102,13 @@ fn show(town: Town, attempt: Attempt) {
 
 fn save(origin: Origin) {
   (town, attempt, earned) = (@number, current_attempt(), @lamps_earned)
-  @saved.change(it => it.record(town, attempt, earned, origin))
+  damaged = read_damaged_text()
+  @slot.change(it => {
+    if damaged is some(text) { it = saves.salvage(text, it) }
+    it.record(town, attempt, earned, origin)
+  })
+
+  @damaged_text = none
 }
 
 fn current_attempt() -> Attempt { Attempt.of(@game, @is_hinted) }
@@ -99,7 +130,7 @@ pub fn turn(wanted: Turn) {
 pub fn undo() {
   if @game.undo() is some(back) {
     after_turn(back)
-  } else if @saved.value.put_aside.get(@number) is some(earlier) {
+  } else if @saved.put_aside.get(@number) is some(earlier) {
     resume(@game.town, earlier, :brought_back)
     @remark = :brought_back
   }

@@ -17,7 +17,7 @@ pub view TownMap(on.close) {
     on.close()
   }
 
-  progress = play.saved.value
+  progress = play.saved
   visited = progress.visited(play.number)
 
   <dialog.Dialog class="cavern town-map" aria-label="Towns" on.close={on.close()}>
@@ -57,7 +57,7 @@ view TownButton(town: Int, ...button) {
     <small>{town}</small>
     if not atlas.is_uncharted(town) { <Miniature board={named[town - 1].start}/> }
     <strong>{atlas.name(town)}</strong>
-    <LampRow lit={play.saved.value.lamps_in(town)}/>
+    <LampRow lit={play.saved.lamps_in(town)}/>
   </button>
 }
 

@@ -122,22 +122,43 @@ spec fn without_refused(start: Board, turns: [Turn]) -> [Turn] {
 }
 
 // However long a game is, it comes back just as it was left.
-pub proof fn comes_back(before: Progress, town: Int, game: Game, is_hinted: Bool, earned: Lamps, origin: Origin) {
-  spec attempt = recorded(before, town, Attempt.of(game, is_hinted), earned, origin).attempt_in(town)
+pub proof fn comes_back(
+  before: Progress,
+  town: Int,
+  game: Game,
+  is_hinted: Bool,
+  earned: Lamps,
+  origin: Origin,
+) {
+  spec attempt =
+    recorded(before, town, Attempt.of(game, is_hinted), earned, origin).attempt_in(town)
   claim attempt.replay(game.town) == game and attempt.is_hinted == is_hinted
 }
 
 // A stray Restart, and whatever play follows it short of sealing the town, costs no turn of the
 // game. Nor is it a way to earn more than one lamp with a hint.
-pub proof fn outlasts_restart(before: Progress, town: Int, game: Game, is_hinted: Bool, later: Attempt) {
+pub proof fn outlasts_restart(
+  before: Progress,
+  town: Int,
+  game: Game,
+  is_hinted: Bool,
+  later: Attempt,
+) {
   require game.turns.size > 0
+
   spec restarted = recorded(before, town, Attempt {}, 0, :restarted(Attempt.of(game, is_hinted)))
   claim recorded(restarted, town, later, 0, :played_on).put_aside.get(town) is some(kept)
     and kept.replay(game.town) == game
     and (lamps_for(game, kept.is_hinted) <= 1 or not (is_hinted or later.is_hinted))
 }
 
-fn recorded(take progress: Progress, town: Int, attempt: Attempt, earned: Lamps, origin: Origin) -> Progress {
+fn recorded(
+  take progress: Progress,
+  town: Int,
+  attempt: Attempt,
+  earned: Lamps,
+  origin: Origin,
+) -> Progress {
   progress.record(town, attempt, earned, origin)
   progress
 }
