@@ -147,3 +147,16 @@ test "in a window of any size, nothing is cut off, and no stone or button is cov
     }
   }
 }
+
+// A title that's only for screen readers takes up a single pixel.
+fn is_title_clear(tab: BrowserTab) -> Bool {
+  title = tab.bounding_box(css("h1"))
+  title.width <= 1.0 or not title.overlaps(tab.bounding_box(css(".panel")))
+}
+
+test "the title doesn't show through the panel of a small phone on its side" {
+  tab = open_blank_tab()
+  tab.resize(568, 260)
+  tab.visit("/")
+  expect is_title_clear(tab)
+}
