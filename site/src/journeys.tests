@@ -160,3 +160,17 @@ test "the title doesn't show through the panel of a small phone on its side" {
   tab.visit("/")
   expect is_title_clear(tab)
 }
+
+test "the title is clear of the panel at any height, and shows wherever there's room" {
+  set_time_limit(3m)
+  tab = open_blank_tab()
+  tab.resize(1280, 650)
+  tab.visit("/?town={each(1, 18, 19)}")
+  for width in [528, 568, 700, 1280] {
+    for height in 201..528 by 20 {
+      tab.resize(width, height)
+      expect is_title_clear(tab)
+      expect height < 360 or tab.bounding_box(css("h1")).width > 100.0
+    }
+  }
+}
