@@ -22,7 +22,7 @@ header {
 header button { pointer-events: auto; min-width: 2.5rem; min-height: 2.5rem }
 h1 { margin: 0 auto 0 0; font-size: 1.6rem; color: #fff3da; text-shadow: 0 1px 10px #1a1030 }
 .stage { grid-area: 1 / 2; contain: size }
-.dock { z-index: 1; grid-area: 1 / 1 / -1; align-self: center; padding-left: 1.5rem }
+.dock { z-index: 1; grid-area: 1 / 1 / -1; align-self: center; padding: 3.5rem 0 3.5rem 1.5rem }
 
 /* Warnings take their room from the stage, so they cover no stone and move no button. */
 .warnings { z-index: 1; grid-area: 2 / 2; justify-self: center; width: min(100%, 32rem) }
@@ -30,7 +30,14 @@ h1 { margin: 0 auto 0 0; font-size: 1.6rem; color: #fff3da; text-shadow: 0 1px 1
 @media (max-height: 30rem) {
   header { padding: 0.5rem 0.75rem }
   h1 { font-size: 1.15rem }
-  .dock { align-self: end; padding: 0 0 0.75rem 0.75rem }
+  .dock { align-self: end; padding: 2.75rem 0 0.75rem 0.75rem }
+}
+
+/* There's no room above the panel here, so the title is only for screen readers. */
+@media (max-height: 21rem) and (orientation: landscape) {
+  header { justify-content: end }
+  h1 { position: absolute; width: 1px; height: 1px; overflow: hidden; clip-path: inset(50%) }
+  .dock { padding-top: 0 }
 }
 
 /* In a tall window, the panel goes along the bottom. */
