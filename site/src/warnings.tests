@@ -22,3 +22,34 @@ test "on a phone with full storage, Undo can be pressed without dismissing the n
   tab.click("Undo")
   expect tally(tab)[1] == "0"
 }
+
+test "no warning covers a button, a stone or the panel, alone or beside the other" {
+  set_time_limit(3m)
+  is_damaged = each(false, true)
+  tab = open_full(each(1, 17, 18), if is_damaged { "[" } else { none })
+  tab.press("h")
+  expect tab.is_visible(unsaved)
+  for (width, height) in [(1280, 650), (740, 360), (568, 260), (320, 568), (360, 640)] {
+    tab.resize(width, height)
+    warnings = tab.bounding_boxes(css("[role=alert]"))
+    expect warnings.size == if is_damaged { 2 } else { 1 }
+    for box in tab.bounding_boxes(css(".handle, header button, .panel")) {
+      expect not warnings.any(warning => warning.overlaps(box))
+    }
+  }
+
+  // On the phone, that takes no scrolling, and leaves the stones large enough to press.
+  expect tab.bounding_box(css("main")).height <= 640.0
+  expect tab.bounding_boxes(css(".handle")).all(stone => stone.width >= 40.0)
+}
+
+test "the word Dismiss has room in its button, and the notice doesn't lie over the map" {
+  tab = open_full(1, none)
+  tab.press("h")
+  (word, button) = (tab.bounding_box(css("span", text: "Dismiss")), tab.bounding_box("Dismiss"))
+  expect word.x - button.x >= 8.0 and button.width - word.width >= 16.0
+  tab.click("Towns")
+  wait(1s)
+  expect tab.count(css("[role=alert]"), showing: unsaved)
+    == tab.count(css(".warnings [role=alert]"), showing: unsaved)
+}
