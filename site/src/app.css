@@ -2,7 +2,7 @@
    the window, and scrolls only if that's too small for the panel and the stones. */
 main {
   display: grid;
-  grid-template: 1fr auto / clamp(17.5rem, 42vw, 22.5rem) minmax(0, 1fr);
+  grid-template: minmax(12rem, 1fr) auto / clamp(17.5rem, 42vw, 22.5rem) minmax(0, 1fr);
   min-width: 33rem;
   min-height: 100dvh;
   overflow: clip;

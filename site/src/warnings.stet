@@ -1,10 +1,11 @@
-// Trouble with the browser's storage.
+// A damaged save, and Stet's own notices, such as that there was no room to save.
+import notices { Notice, Notices }
 import ./play
 import ./rules/progress { Progress }
 
 pub view Warnings() {
   if play.is_damaged {
-    <p class="damage" role="alert">
+    <p class="trouble damage" role="alert">
       if play.saved == Progress {} {
         "Your saved progress couldn't be read, so the game starts afresh."
       } else {
@@ -12,4 +13,17 @@ pub view Warnings() {
       }
     </p>
   }
+  <Notices show={Trouble}/>
+  <Notices status show={Trouble}/>
+}
+
+view Trouble(notice: Notice) {
+  <div class="trouble">
+    <span>{notice.text}</span>
+    for offer in notice.choices key offer.choice {
+      <notices.Button notice={notice} choice={offer.choice}>
+        <span>{offer.label}</span>
+      </notices.Button>
+    }
+  </div>
 }

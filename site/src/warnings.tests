@@ -1,5 +1,5 @@
 import test_tabs { BrowserTab, css, open_blank_tab, wait }
-import ./helpers { make_turns, tally }
+import ./helpers { choose_town, make_turns, tally }
 
 with test_tabs
 
@@ -52,4 +52,12 @@ test "the word Dismiss has room in its button, and the notice doesn't lie over t
   wait(1s)
   expect tab.count(css("[role=alert]"), showing: unsaved)
     == tab.count(css(".warnings [role=alert]"), showing: unsaved)
+}
+
+test "a notice that a choice on the map brings up covers no button, and can be dismissed" {
+  tab = open_full(1, none)
+  choose_town(tab, "Three Sisters")
+  expect not tab.bounding_box(css("[role=alert]")).overlaps(tab.bounding_box(css(".panel")))
+  tab.click("Dismiss")
+  expect not tab.is_visible(unsaved)
 }
