@@ -11,21 +11,14 @@ There are eighteen named towns, which take from 2 to 50 turns, and after those t
 
 Without `--scripts`, the tests that look at screenshots are left out.
 
-## Questions for the owner
-
-The spec doesn't settle these.
-
-- **Should Restart forget hints?** It does, so a player can copy the hints down, restart and earn three lamps. If it didn't, one hint would hold a town at one lamp for good. Pressing Enter twice on Next takes a hint in the next town, which only Restart clears.
-- **Should a long drag stop at a sealing notch that it passes?** One of three quarters of a circle doesn't, since it counts as one turn the other way. Stopping there would seal the town in a place where the player didn't let go.
-
 ## How to play
 
 - Drag a stone round, or tap its right side to turn it clockwise and its left side to turn it back. By keyboard, Tab to a stone and use the left and right arrows. `?` lists the other keys, each of which acts once however long it's held.
-- A stone has four notches, and each notch is one turn. A drag counts the shorter way round to where you let go, and half a circle counts the way that you dragged. If a notch on that way seals the town, the stone stops there. Refused turns and undone turns don't count.
-- A town earns one lamp for being sealed, two if no hint was taken, and three if it also took the fewest turns.
+- A stone has four notches, and each notch is one turn. A drag counts the shorter way round to where you let go, and half a circle counts the way that you dragged. If a notch on that way seals the town, the stone stops there. So three quarters of a circle is one turn the other way, even if the drag passes a sealing notch. Refused turns and undone turns don't count.
+- A town earns one lamp for being sealed, two if no hint was taken, and three if it also took the fewest turns. Restart begins an attempt with no hint counted, even if you remember the hints.
 - After Next, the focus is on the panel and not on Hint, so a second Enter or Space does nothing to the game.
 - Restart puts the game aside. Each town keeps one such game, through reloads and visits to other towns, and in every tab. Undo first takes back the new attempt's turns, and then brings the old game back, whole. The old game is dropped only when the new attempt seals the town, or when Restart puts aside another game of at least one turn. Its own hints come back with it, and a hint that's taken in its town meanwhile counts against it too.
-- Any town can be played at any time. The browser keeps your lamps and your position in each. Two tabs in the same town show the same game. An address such as `?town=23` is the same town for everyone.
+- Any town can be played at any time. The browser keeps your lamps and your position in each. Two tabs in the same town show the same game, and the best lamps are kept. An address such as `?town=23` is the same town for everyone.
 - If a save is damaged, only the entry that can't be read is left out: one town's game, its put-aside game or its lamps, or which town was last. An entry for a town that doesn't exist counts as damaged. A save that can't be split into entries starts afresh, though a page that's already open keeps what it had read. The page says that saved progress couldn't be read until it has written a good save, and the browser then keeps the damaged text under `progress.unread`.
 
 ## The rules, and how they're kept
@@ -41,6 +34,8 @@ The spec doesn't settle these.
 - Undo takes back exactly the last turn.
 - A town that isn't sealed earns no lamp. A sealed one earns one if a hint is recorded, and otherwise three for a shortest route and two for any other. Recording an attempt never takes lamps away, and leaves the other towns' lamps and positions alone.
 - A game of any length that's recorded and replayed in the same town comes back as it was left, with its turns to undo and whether a hint was taken. Writing the progress as JSON and reading it back loses nothing. If a save has turns that the rules refuse, just those are left out, and replaying it never panics.
+- Recording a Restart puts aside any game of at least one turn. Whatever is recorded later, that game stays in its own town with every turn, until it's brought back, an attempt there earns a lamp, or Restart puts aside another. It counts as hinted exactly if it was, or if a hinted attempt has been recorded in its town since.
+- Progress that names only towns that exist is never taken for damaged once it's written. In a save's list of games, of put-aside games or of lamps, a town that has a readable entry gets an entry of its own, whatever the others hold. Splitting a save into its entries, and keeping the last town, are only tested.
 - The angle that's worked out for drawing is zero for all stones but one, and at most two degrees for a blocked stone.
 
 The compiler also checks that nothing writes to the browser's storage but `play.save` and the sound's switch.
@@ -56,14 +51,15 @@ A town that's dug goes through the proved solver before it's shown. That the dig
 **Only tested**
 
 - That the search ends, and soon. No named town has more than 2,000 positions to search.
-- That the page saves each turn and hint, restores the right town, and keeps the rules for Restart. Tests compare 800 random steps in two tabs with a plain model. They also try a game of 49 turns, an old save, a damaged save and full storage.
+- That the page saves each turn and hint, restores the right town, records each Restart, and has Undo bring the old game back. Tests compare a plain model with 800 random steps in two tabs, and with 216 series of three steps after a Restart. They also try a game of 49 turns, an old save and full storage.
+- That a save with any one entry damaged opens as it would without that entry, warns the player and keeps the text. Tests try seven kinds of damage in each kind of entry.
 - That a mark belongs to the position on the screen, and that a hint which shows has been counted. That's a `tested claim` in play.stet, which is tried after every event in the page's tests.
 - That the outlines which are drawn keep clear of each other, even when a blocked stone rattles.
 - That the markup says what the rules do: the scoops, the marks, the open tunnels, the counts and the lamps. Tests play the first twenty towns by following the hints, and play five at random while reading the markup back.
 - That the player sees it. Tests read the pixels of screenshots, in a few towns. Each stone is painted in its own space, at rest and while it's dragged. Rock hides a sealed tunnel and wind fills an open one. The rooms light up when the town is sealed, and the panel shows its lamps. Just the blockers turn red, just the hinted stone turns green, and its arrow points the right way.
 - That the named towns and town 19 haven't changed.
-- Taps that slip, drags, interrupted drags, two fingers at once, and the keys. The keys are left to the browser while Alt, Ctrl or Meta is held.
-- That everything is in view in five common shapes of window. In 25 smaller ones, where the page may scroll, no stone or button is cut off or covered.
+- Taps that slip, drags, interrupted drags, two fingers at once, and the keys. The keys are left to the browser while Alt, Ctrl or Meta is held. A held shortcut acts once, and no Enter or Space straight after the Next button changes the next town.
+- That everything is in view in five common shapes of window. In 25 smaller ones, where the page may scroll, no stone or button is cut off or covered. The title is never behind the panel, and is hidden only in a low window. In five sizes of window, the warnings of full storage and of a damaged save cover no stone or button.
 
 **Not checked**
 
@@ -73,12 +69,12 @@ The tests' browser doesn't play CSS animations, so nothing checks how long a fad
 
 | In site/src | What it has |
 |-|-|
-| rules/ | The board, the solver, a game, the towns and the digger. It has no vars or views |
+| rules/ | The board, the solver, a game, the towns, the digger and the saves. It has no vars or views |
 | play.stet, motion.stet | The game on the screen, and the one stone that's moving |
 | scene/ | The drawing and its geometry, and the handles that turn the stones |
-| app.stet, panel.stet, town_map.stet, help.stet | The page around the drawing |
+| app.stet, panel.stet, town_map.stet, help.stet, warnings.stet | The page around the drawing |
 | helpers.tests, pictures.tests | Ways for tests to play the page and look at it. site/host/read_screenshot.py decodes their screenshots, which stay in tmp/screenshots |
 
 Saved turns and links know a town only by its number, so changing a named town or the digger spoils them.
 
-The page uses Stet's look, icons, dialog, shortcuts and tooltips. It leaves out extra/undo, which keeps copies of a value, because a game's list of turns is already its history, its score and its save.
+The page uses Stet's look, icons, dialog, notices, shortcuts and tooltips. It leaves out toasts, which would lie over the buttons or the stones on a phone. It also leaves out extra/undo, which keeps copies of a value, because a game's list of turns is already its history, its score and its save.
