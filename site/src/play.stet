@@ -25,6 +25,9 @@ live slot =
 // The slot reports only the saves that it can read.
 live other_tabs = storage.watch(save_key, on.outside_change: catch_up())
 
+// What was stored after this tab last saved, which needn't be searched for damage at every turn.
+var own_text: Text? = none
+
 // While the save is damaged, the slot has the last one that it could read, if any. The next save
 // replaces the damaged text, which the slot then keeps under "progress.unread".
 var damaged_text = read_damaged_text()
@@ -59,7 +62,7 @@ fn read_damaged_text() -> Text? {
   // After a save that failed, the slot has the good entries already, and newer turns too.
   if @slot.has_failed { return none }
   text = try Storage.get(:local, save_key)
-  if saves.read_whole(text) is none { text } else { none }
+  if text != @own_text and saves.read_whole(text) is none { text } else { none }
 }
 
 fn attempt_in(town: Int) -> Attempt { @saved.attempt_in(town) }
@@ -109,6 +112,7 @@ fn save(origin: Origin) {
   })
 
   @damaged_text = none
+  @own_text = Storage.get(:local, save_key)
 }
 
 fn current_attempt() -> Attempt { Attempt.of(@game, @is_hinted) }
