@@ -2,7 +2,7 @@
 
 An underground town closes for the night with round stone doors, set so tightly that their rims interlock. A stone can turn only while each of its neighbors faces it with a scoop. Turn them until solid rock covers every tunnel, and the lamps come on in the rooms below.
 
-There are eighteen named towns, which take from 2 to 50 turns, and after those the page digs new ones. It's written in Stet, whose pages are experimental. It has only been tried in Chromium.
+There are eighteen named towns, which take from 2 to 50 turns, and six more under the river, where some stones are roped together. The page digs new towns of both kinds. It's written in Stet, whose pages are experimental. It has only been tried in Chromium.
 
     stet run --watch          # serves it at http://127.0.0.1:8080, and needs Node 22.15 or later
     stet test --scripts       # runs the tests, some of them in Chromium, and needs Python 3
@@ -15,11 +15,15 @@ Without `--scripts`, the tests that look at screenshots are left out.
 
 - Drag a stone round, or tap its right side to turn it clockwise and its left side to turn it back. By keyboard, Tab to a stone and use the left and right arrows. `?` lists the other keys, each of which acts once however long it's held.
 - A stone has four notches, and each notch is one turn. A drag counts the shorter way round to where you let go, and half a circle counts the way that you dragged. If a notch on that way seals the town, the stone stops there. So three quarters of a circle is one turn the other way, even if the drag passes a sealing notch. Refused turns and undone turns don't count.
-- A town earns one lamp for being sealed, two if no hint was taken, and three if it also took the fewest turns. Restart begins an attempt with no hint counted, even if you remember the hints.
+- A rope joins two stones that stand corner to corner, and no stone has two. Turning either one turns both by a notch: the same way if the rope is straight, and opposite ways if it's crossed. That's one turn, for Undo, hints, Fewest and lamps, and a drag moves both. The pair turns only if every neighbor of both faces them with a scoop. Otherwise each stone that blocks either is marked and named once. A hint names one of the pair, and gives each its own arrow.
+- Only the river towns, R1 to R999999, have ropes, and none can be sealed without turning each of its pairs. R1 to R6 are named, and each takes more turns than the one before. The rest are dug, with at least eight stones, a rope and 20 turns. "Dig a river town" opens the first that hasn't been visited. They're saved as other towns are, and their lamps count in the total.
+- Next leads from town 18 to R1, on through the river towns, and from the last to town 1. From town 19 it goes on through the numbered towns.
+- A town earns one lamp for being sealed, two if no hint was taken, and three if it also took the fewest turns. The panel says beside Hint what it costs. Restart begins an attempt with no hint counted, even if you remember the hints.
 - After Next, the focus is on the panel and not on Hint, so a second Enter or Space does nothing to the game.
 - Restart puts the game aside. Each town keeps one such game, through reloads and visits to other towns, and in every tab. Undo first takes back the new attempt's turns, and then brings the old game back, whole. The old game is dropped only when the new attempt seals the town, or when Restart puts aside another game of at least one turn. Its own hints come back with it, and a hint that's taken in its town meanwhile counts against it too.
-- Any town can be played at any time. The browser keeps your lamps and your position in each. Two tabs in the same town show the same game, and the best lamps are kept. An address such as `?town=23` is the same town for everyone.
-- If a save is damaged, only the entry that can't be read is left out: one town's game, its put-aside game or its lamps, or which town was last. An entry for a town that doesn't exist counts as damaged. A save that can't be split into entries starts afresh, though a page that's already open keeps what it had read. The page says that saved progress couldn't be read until it has written a good save, and the browser then keeps the damaged text under `progress.unread`.
+- Any town can be played at any time. The browser keeps your lamps and your position in each. Two tabs in the same town show the same game, and the best lamps are kept. An address such as `?town=23`, `?town=r7` or `?town=R7` is the same town for everyone.
+- Opening a link visits its town, which becomes the last one played, even before a turn. A link to a town that doesn't exist shows the last one played, corrects the address, and says that there's no such town.
+- If a save is damaged, only the entry that can't be read is left out: one town's game, its put-aside game or its lamps, or which town was last. An entry for a town that doesn't exist counts as damaged. A save that can't be split into entries starts afresh, though a page that's already open keeps what it had read. The page says that saved progress couldn't be read until it has written a good save, and the browser then keeps the damaged text under `progress.unread`. A link writes one as it opens, so there the warning stays until the save after that.
 
 ## The rules, and how they're kept
 
