@@ -2,13 +2,19 @@
 //
 // Stones stand on a square grid, so close that the circles of two neighbors overlap. A scoop is
 // that overlap cut out of a stone, so the two fit as long as one of them has a scoop there.
+// Stones that stand corner to corner never touch, so a rope can turn two of those at once.
 import json { Json }
 import ./sides { Side, Sides, Way }
 
 pub data Cell { column: i8, row: i8 }
 
+pub type RopeKind = straight | crossed
+
+// One end of a rope. The partner is the stone at the other.
+pub data Rope { partner: Int, kind: RopeKind }
+
 // The scoops go round with the stone. The tunnels are in the rock, and open under its rim.
-pub data Stone { cell: Cell, scoops: Sides, tunnels: Sides }
+pub data Stone { cell: Cell, scoops: Sides, tunnels: Sides, rope: Rope? = none }
 
 // A turn of one notch. A stone is known by its place in the board's list.
 pub data Turn { stone: Int, way: Way }
@@ -19,6 +25,8 @@ pub type Board { pub readonly stones: List<Stone> }
   claim every i, a in @stones {
     every j, b in @stones { i == j or not collide(a, b) }
   }
+  // Every rope joins two stones that stand corner to corner.
+  claim every i in 0..@stones.size { is_well_tied(@stones, i) }
 
 // The side of this cell that the other touches, if they're neighbors.
 pub fn Cell.side_toward(self, other: Cell) -> Side? {
@@ -55,8 +63,26 @@ fn collide(a: Stone, b: Stone) -> Bool {
   a.cell == b.cell or (a.juts_into(b.cell) and b.juts_into(a.cell))
 }
 
+// Whether the stone has no rope, or shares one with a stone at its corner.
+fn is_well_tied(stones: [Stone], stone: Int) -> Bool {
+  require 0 <= stone < stones.size
+
+  rope = stones[stone].rope else return true
+  partner = stones.get(rope.partner) else return false
+  partner.rope == Rope { partner: stone, kind: rope.kind }
+    and (Int(partner.cell.column) - stones[stone].cell.column).abs() == 1
+    and (Int(partner.cell.row) - stones[stone].cell.row).abs() == 1
+}
+
+// The way that one end of a rope turns, when the other turns this way.
+pub fn RopeKind.carry(self, way: Way) -> Way {
+  claim (result == way) == (self == :straight)
+
+  if self == :straight { way } else { way.reversed() }
+}
+
 pub fn Stone.turned(self, way: Way) -> Stone {
-  claim result.cell == @cell and result.tunnels == @tunnels
+  claim result.cell == @cell and result.tunnels == @tunnels and result.rope == @rope
   claim every side: Side { result.scoops.has(side.turned(way)) == @scoops.has(side) }
 
   Stone { ..self, scoops: @scoops.turned(way) }
@@ -75,14 +101,15 @@ pub fn Stone.open_tunnels(self) -> List<Side> {
 
 pub fn Turn.reversed(self) -> Turn { Turn { ..self, way: @way.reversed() } }
 
-// Returns none if two of the stones would take up the same space.
+// Returns none if two of the stones would take up the same space, or a rope is badly tied.
 pub fn Board.of(stones: [Stone]) -> Board? {
   claim if result is some(board) { board.stones == stones }
   claim (result is none) == any i, a in stones {
-    any j, b in stones { i != j and collide(a, b) }
+    not is_well_tied(stones, i) or any j, b in stones { i != j and collide(a, b) }
   }
 
   for i, a in stones {
+    if not is_well_tied(stones, i) { return none }
     for j, b in stones {
       if i != j and collide(a, b) { return none }
     }
@@ -91,34 +118,58 @@ pub fn Board.of(stones: [Stone]) -> Board? {
   Board { stones }
 }
 
-// The stones that stop this one from turning.
+pub fn Board.rope_of(self, stone: Int) -> Rope? {
+  claim result == if 0 <= stone < @stones.size { @stones[stone].rope } else { none }
+
+  (try @stones.get(stone)).rope
+}
+
+// Whether the other is this stone or its partner.
+pub spec fn Board.turns_with(self, stone: Int, other: Int) -> Bool {
+  other == stone or @rope_of(stone)?.partner == other
+}
+
+// The stones that stop this one or its partner from turning, in order and each once.
 pub fn Board.blockers(self, stone: Int) -> List<Int> {
   require 0 <= stone < @stones.size
   claim every other: Int {
     result.has(other)
-      == (0 <= other < @stones.size and any side: Side {
-        @stones[other].cell.side_toward(@stones[stone].cell) == side
-          and not @stones[other].scoops.has(side)
+      == (0 <= other < @stones.size and any i, moving in @stones {
+        @turns_with(stone, i) and any side: Side {
+          @stones[other].cell.side_toward(moving.cell) == side
+            and not @stones[other].scoops.has(side)
+        }
       })
   }
 
+  claim every i in 1..result.size { result[i - 1] < result[i] }
   claim result.is_empty() == @is_free(stone)
 
+  partner = @rope_of(stone)?.partner else stone
   var found = List<Int>()
   for index, other in @stones {
-    if other.juts_into(@stones[stone].cell) { found.push(index) }
+    if other.juts_into(@stones[stone].cell) or other.juts_into(@stones[partner].cell) {
+      found.push(index)
+    }
   }
 
   found
 }
 
-// Whether there is such a stone, and every neighbor faces it with a scoop.
+// Whether there is such a stone, and every neighbor faces it with a scoop. If it's roped, the same
+// goes for its partner.
 pub fn Board.is_free(self, stone: Int) -> Bool {
   claim result
-    == (0 <= stone < @stones.size and every other in @stones {
-      if other.cell.side_toward(@stones[stone].cell) is some(side) { other.scoops.has(side) }
+    == (0 <= stone < @stones.size and every i, moving in @stones {
+      not @turns_with(stone, i) or every other in @stones {
+        if other.cell.side_toward(moving.cell) is some(side) { other.scoops.has(side) }
+      }
     })
 
+  @has_room(stone) and (@rope_of(stone) is not some(rope) or @has_room(rope.partner))
+}
+
+fn Board.has_room(self, stone: Int) -> Bool {
   cell = @stones.get(stone)?.cell else return false
   not @stones.any(other => other.juts_into(cell))
 }
@@ -127,22 +178,42 @@ pub fn Board.is_free(self, stone: Int) -> Bool {
 pub fn Board.after(self, turn: Turn) -> Board {
   claim if not @is_free(turn.stone) { result == self }
   claim result.stones.size == @stones.size
-  claim every i, stone in @stones {
-    result.stones[i] == if i == turn.stone and @is_free(i) { stone.turned(turn.way) } else { stone }
+  claim if @is_free(turn.stone) {
+    every i, stone in @stones {
+      result.stones[i]
+        == if i == turn.stone {
+          stone.turned(turn.way)
+        } else if stone.rope is some(rope) and rope.partner == turn.stone {
+          stone.turned(if rope.kind == :straight { turn.way } else { turn.way.reversed() })
+        } else {
+          stone
+        }
+    }
   }
 
-  // Nothing gets in the stone's way on its journey either: a whole disc would fit in its place.
+  // Nothing gets in a stone's way on its journey either: a whole disc would fit in its place,
+  // even if its partner were a whole disc too.
   claim if result != self {
-    every i, other in @stones {
-      i == turn.stone or not collide(other, Stone { ..@stones[turn.stone], scoops: Sides.of([]) })
+    every i, moving in @stones {
+      not @turns_with(turn.stone, i) or every j, other in @stones {
+        i == j
+          or not collide(disc(moving), if @turns_with(turn.stone, j) { disc(other) } else { other })
+      }
     }
   }
 
   if not @is_free(turn.stone) { return self }
   var stones = copy @stones
   stones[turn.stone] = stones[turn.stone].turned(turn.way)
+  if @rope_of(turn.stone) is some(rope) {
+    stones[rope.partner] = stones[rope.partner].turned(rope.kind.carry(turn.way))
+  }
+
   Board { stones }
 }
+
+// All the space that a stone sweeps as it turns.
+spec fn disc(stone: Stone) -> Stone { Stone { ..stone, scoops: Sides.of([]) } }
 
 // Whether solid rock covers every tunnel.
 pub fn Board.is_sealed(self) -> Bool {
@@ -188,4 +259,14 @@ pub fn Board.open_tunnel_count(self) -> Int {
 // A stone can always be turned straight back.
 pub proof fn turns_back(board: Board, turn: Turn) {
   claim board.after(turn).after(turn.reversed()) == board
+}
+
+// It makes no difference which stone of a pair is turned, and neither is ever free without the
+// other.
+pub proof fn either_end_turns_both(board: Board, turn: Turn) {
+  claim if board.rope_of(turn.stone) is some(rope) {
+    board.is_free(rope.partner) == board.is_free(turn.stone)
+      and board.after(Turn { stone: rope.partner, way: rope.kind.carry(turn.way) })
+        == board.after(turn)
+  }
 }

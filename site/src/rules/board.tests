@@ -39,3 +39,48 @@ test "a stone with two tunnels counts each of them" {
   expect pair.open_tunnel_count() == 2
   expect pair.tunnels() == [(0, :north), (0, :west), (1, :east)]
 }
+
+test "a sketch ties each rope to both of its stones" {
+  (mark, ends, kind) = each(
+    ("↘", (0, 3), RopeKind.straight),
+    ("↙", (1, 2), RopeKind.straight),
+    ("⤡", (0, 3), RopeKind.crossed),
+    ("⤢", (1, 2), RopeKind.crossed),
+  )
+  square = board(["", ".┌ ┌", "..{mark}", ".┌ ┌"])
+  expect square.rope_of(ends.0) == Rope { partner: ends.1, kind }
+  expect square.rope_of(ends.1) == Rope { partner: ends.0, kind }
+  expect square.stones.count(stone => stone.rope is none) == 2
+}
+
+test "a rope needs a stone at each end, corner to corner, and no stone has two" {
+  expect sketch.read("\n.┌ ┌\n..↘\n.┌") is none
+  expect sketch.read("\n.┌ ┌ ┌\n..↘.↙\n.┌ ┌ ┌") is none
+  var stones = board(["", ".┌ ┌", "..↘", ".┌ ┌"]).stones
+  stones[3].rope = Rope { partner: 0, kind: :crossed }
+  expect Board.of(stones) is none
+  stones[3].rope = none
+  expect Board.of(stones) is none
+  stones[0].rope = Rope { partner: 1, kind: :straight }
+  stones[1].rope = Rope { partner: 0, kind: :straight }
+  expect Board.of(stones) is none
+}
+
+test "a straight rope turns both stones the same way, and a crossed one opposite ways" {
+  straight = board(["", ".╵", "..↘", "...╵"])
+  crossed = board(["", ".╵", "..⤡", "...╵"])
+  (first, second) = (Turn { stone: 0, way: :clockwise }, Turn { stone: 1, way: :clockwise })
+  expect straight.after(first) == board(["", ".╶", "..↘", "...╶"])
+  expect straight.after(second) == straight.after(first)
+  expect crossed.after(first) == board(["", ".╶", "..⤡", "...╴"])
+  expect crossed.after(second) == board(["", ".╴", "..⤡", "...╶"])
+}
+
+test "a pair is blocked by whatever blocks either stone, and one that blocks both is named once" {
+  one_end = board(["", ".┌ ┐", "..↘", "...┴ ╶"])
+  both_ends = board(["", ".┌ ╵", "..↘", "...┴ ╶"])
+  for stone in [0, 2] {
+    expect one_end.blockers(stone) == [3] and both_ends.blockers(stone) == [1, 3]
+    expect one_end.after(Turn { stone, way: :clockwise }) == one_end
+  }
+}

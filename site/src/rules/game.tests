@@ -29,3 +29,12 @@ test "a hint starts from where the player is now" {
   _ = game.turn(Turn { stone: 1, way: :counterclockwise })
   expect game.hint()?.turns_left == 3
 }
+
+test "a pair's turn counts once, and one Undo takes back both stones" {
+  start = sketch.read("\no╴\n..⤡\n...╶o") else panic("the stones collide")
+  var game = Game(Town.of(start) else panic("it can be sealed"))
+  expect game.hint()?.turns_left == 1
+  expect game.turn(Turn { stone: 1, way: :clockwise }) == :turned
+  expect game.board.is_sealed() and game.turns.size == 1
+  expect game.undo() is not none and game.board == start
+}

@@ -7,7 +7,9 @@
 //
 // Here the first stone has scoops to the east and south, and covers the tunnel to its north. The
 // second has scoops to the east and west, so the tunnel to its east is open.
-import ./board { Board, Cell, Stone }
+//
+// A rope goes between two corners. It's `↘` or `↙` if it's straight, and `⤡` or `⤢` if it's crossed.
+import ./board { Board, Cell, Rope, RopeKind, Stone }
 import ./sides { Side, Sides }
 
 table strokes_toward(side: Side) -> Str {
@@ -17,7 +19,16 @@ table strokes_toward(side: Side) -> Str {
   :west  => "╴─┐┘┤┬┴"
 }
 
-// Returns none if the stones don't fit together.
+// A rope's kind, and how many columns its lower end is to the right of its upper end.
+table rope_for(mark: Char) -> (RopeKind, Int)? {
+  '↘'  => (:straight, 1)
+  '↙'  => (:straight, -1)
+  '⤡'  => (:crossed, 1)
+  '⤢'  => (:crossed, -1)
+  else => none
+}
+
+// Returns none if the stones don't fit together, a rope has a loose end, or a stone has two.
 pub fn read(sketch: Str) -> Board? {
   lines = sketch.lines().map(line => line.chars.list())
   var stones = List<Stone>()
@@ -31,5 +42,21 @@ pub fn read(sketch: Str) -> Board? {
     }
   }
 
+  for y, line in lines {
+    for x, mark in line {
+      (kind, slant) = rope_for(mark) else continue
+      upper = try unroped_at(stones, x - slant, y - 1)
+      lower = try unroped_at(stones, x + slant, y + 1)
+      stones[upper].rope = Rope { partner: lower, kind }
+      stones[lower].rope = Rope { partner: upper, kind }
+    }
+  }
+
   Board.of(stones)
+}
+
+fn unroped_at(stones: [Stone], x: Int, y: Int) -> Int? {
+  stones.find_where(it => {
+    it.rope is none and 2 * Int(it.cell.column) + 1 == x and 2 * Int(it.cell.row) + 1 == y
+  })
 }
