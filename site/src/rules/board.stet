@@ -43,6 +43,10 @@ pub fn Cell.side_toward(self, other: Cell) -> Side? {
   }
 }
 
+pub fn Cell.is_at_corner_of(self, other: Cell) -> Bool {
+  (Int(other.column) - @column).abs() == 1 and (Int(other.row) - @row).abs() == 1
+}
+
 // Whether this stone's solid rim reaches into the circle of a stone that stands in the cell.
 pub fn Stone.juts_into(self, cell: Cell) -> Bool {
   @cell.side_toward(cell) is some(side) and not @scoops.has(side)
@@ -70,8 +74,7 @@ fn is_well_tied(stones: [Stone], stone: Int) -> Bool {
   rope = stones[stone].rope else return true
   partner = stones.get(rope.partner) else return false
   partner.rope == Rope { partner: stone, kind: rope.kind }
-    and (Int(partner.cell.column) - stones[stone].cell.column).abs() == 1
-    and (Int(partner.cell.row) - stones[stone].cell.row).abs() == 1
+    and partner.cell.is_at_corner_of(stones[stone].cell)
 }
 
 // The way that one end of a rope turns, when the other turns this way.

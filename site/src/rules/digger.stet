@@ -29,7 +29,7 @@ const outlines: [Str] = [
 pub fn dig(seed: Int) -> Board {
   var rng = random.new(seed)
   loop {
-    draft = refine(rough_cut(edit rng), edit rng)
+    draft = refine(rough_cut(outlines, edit rng), edit rng)
     if draft.turns >= least_turns {
       return Board.of(draft.stones) else panic("the stones collide")
     }
@@ -50,8 +50,8 @@ fn refine(stones: [Stone], edit rng: Rng) -> Draft {
 }
 
 // Stones always fit together if each has scoops to the east and south.
-fn rough_cut(edit rng: Rng) -> List<Stone> {
-  rows = outlines[rng.below(outlines.size)].split('/').list()
+pub fn rough_cut(choices: [Str], edit rng: Rng) -> List<Stone> {
+  rows = choices[rng.below(choices.size)].split('/').list()
   picture = rows.map(row => "\n" + row.replace(".", "..").replace("#", ".┌")).join("\n")
   var stones = sketch.read(picture)?.stones else panic("the stones collide")
   for _ in 0..tunnel_count { add_tunnel(edit stones, edit rng) }
@@ -60,16 +60,19 @@ fn rough_cut(edit rng: Rng) -> List<Stone> {
 
 fn change(take stones: List<Stone>, edit rng: Rng) -> List<Stone> {
   index = rng.below(stones.size)
-  tunnels = stones[index].tunnels.list()
-  if not tunnels.is_empty() and rng.chance(0.4) {
-    stones[index].tunnels = Sides.of(tunnels[1..])
-    add_tunnel(edit stones, edit rng)
+  if not stones[index].tunnels.list().is_empty() and rng.chance(0.4) {
+    move_tunnel(edit stones, index, edit rng)
   } else {
     count = rng.between(1, 3)
     stones[index].scoops = Sides.of(rng.sample(Side.all, count))
   }
 
   stones
+}
+
+pub fn move_tunnel(edit stones: [Stone], from: Int, edit rng: Rng) {
+  stones[from].tunnels = Sides.of(stones[from].tunnels.list()[1..])
+  add_tunnel(edit stones, edit rng)
 }
 
 fn add_tunnel(edit stones: [Stone], edit rng: Rng) {

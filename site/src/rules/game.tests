@@ -38,3 +38,8 @@ test "a pair's turn counts once, and one Undo takes back both stones" {
   expect game.board.is_sealed() and game.turns.size == 1
   expect game.undo() is not none and game.board == start
 }
+
+test "a board whose pair has no open tunnel to cover makes no town" {
+  expect Town.of(sketch.read("\n.╴...╶o\n..↘\n...╶") else panic("the stones collide")) is none
+  expect Town.of(sketch.read("\no╴...╶o\n..↘\n...╶") else panic("the stones collide")) is not none
+}
