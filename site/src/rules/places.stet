@@ -220,6 +220,81 @@ pub const named: List<Place> = [
   ),
 ]
 
+pub const named_river: List<Place> = [
+  place(
+    "Ferry Steps",
+    "A straight rope turns two stones the same way. Both have to be free.",
+    """
+      .o.o.
+      .┤.┤.
+      ..↘..
+      .┤.┐.
+      .o...
+      """,
+  ),
+  place(
+    "Eel Trap",
+    "A crossed rope turns its two stones opposite ways.",
+    """
+      .....o.
+      o─.┘.┘.
+      ....⤢..
+      .┤.┘...
+      .o.....
+      """,
+  ),
+  place(
+    "Towpath",
+    "A pair waits on the neighbors of both.",
+    """
+      .o.....
+      .╴.┘.─.
+      ....↙..
+      .├.├.┴o
+      .o.o...
+      """,
+  ),
+  place(
+    "Two Herons",
+    "Each pair stands in the other's way.",
+    """
+      .....o.o.
+      .┐.┐.┘.┴.
+      ..↘...↙..
+      ..o┐.┘...
+      .........
+      ...├.├o..
+      ...o.....
+      """,
+  ),
+  place(
+    "Netmakers",
+    "One rope is straight, and one is crossed. Look before you pull.",
+    """
+      ...o.o...
+      ...├.├.┬o
+      .o↙...⤡..
+      .├.┐.┐.─o
+      .........
+      o┤.─.╶...
+      .........
+      """,
+  ),
+  place(
+    "The Great Weir",
+    "Three ropes hold back the whole river.",
+    """
+      .o.....o.
+      .─.┐.┘.┤.
+      .........
+      .┘.┐.┘.┐.
+      ..⤢.⤢.↙..
+      .├.┤.┤.┴o
+      .o.o.o...
+      """,
+  ),
+]
+
 fn place(name: Str, saying: Str, picture: Str) -> Place {
   Place { name, saying, start: sketch.read(picture) else panic("the stones of {name} collide") }
 }
@@ -227,6 +302,6 @@ fn place(name: Str, saying: Str, picture: Str) -> Place {
 pub fn Place.town(self) -> Town { Town.of(@start) else panic("{@name} can't be sealed") }
 
 // The build solves every town, so none that can't be sealed gets past the prover.
-const can_all_be_sealed: Bool = named.all(place => Town.of(place.start) is not none)
+const can_all_be_sealed: Bool = (named + named_river).all(place => Town.of(place.start) is not none)
 
 pub proof fn every_named_town_can_be_sealed() { claim can_all_be_sealed }

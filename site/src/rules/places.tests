@@ -5,11 +5,24 @@ import ./solver
 expect named.map(place => place.town().fewest_turns())
   == [2, 4, 6, 8, 9, 11, 11, 13, 17, 19, 19, 23, 26, 29, 31, 40, 42, 50]
 
+// So were these, but for the first two, which the ticket gives.
+expect named_river.map(place => place.town().fewest_turns()) == [5, 8, 13, 18, 27, 39]
+
 test "every stone of every town has a part to play" {
-  for place in named {
+  for place in named + named_river {
+    solution = place.town().solution
     for stone in 0..place.start.stones.size {
-      expect place.town().solution.any(turn => turn.stone == stone)
+      partner = place.start.rope_of(stone)?.partner
+      expect solution.any(turn => turn.stone == stone or turn.stone == partner)
     }
+  }
+}
+
+test "only river towns have ropes, the last two have both kinds, and none has over 12 stones" {
+  expect named.all(place => place.start.stones.all(stone => stone.rope is none))
+  for i, place in named_river {
+    kinds = Set.of(place.start.stones.filter_map(stone => stone.rope?.kind))
+    expect kinds.size == (if i < 4 { 1 } else { 2 }) and place.start.stones.size <= 12
   }
 }
 
@@ -49,7 +62,7 @@ test "from the third town on, a sealed tunnel has to be opened again" {
 // A hint's search sees each position at most once, so this bounds it wherever the player has gone.
 test "no town has so many positions that a hint would be slow" {
   set_time_limit(2m)
-  start = named[each(0..18)].start
+  start = (named + named_river)[each(0..24)].start
   var seen = Set.of([start])
   var waiting: List<Board> = [start]
   while waiting.pop() is some(board) {
@@ -62,17 +75,23 @@ test "no town has so many positions that a hint would be slow" {
 }
 
 // Saved turns know a stone only by its number, so even mirroring a town would spoil them.
-test "the named towns are the ones that were first released" {
+fn checksum_of(places: [Place]) -> Int {
   var checksum = 0
-  for place in named {
+  for place in places {
     for stone in place.start.stones {
       for sides in [stone.scoops, stone.tunnels] {
         checksum = (checksum * 31 + sides.list().sum(side => Int(side.bit))) % 1_000_000_007
       }
 
       checksum = (checksum * 31 + Int(stone.cell.column) * 8 + stone.cell.row) % 1_000_000_007
+      if stone.rope is some(rope) { checksum += 2 * rope.partner + Int(rope.kind) }
     }
   }
 
-  expect checksum == 333_590_380
+  checksum
+}
+
+test "the named towns are the ones that were first released" {
+  expect checksum_of(named) == 333_590_380
+  expect checksum_of(named_river) == 60_845_816
 }
