@@ -1,5 +1,6 @@
 // Ways to play the page, and to read the drawing back.
 import test_tabs { BrowserTab, css, open_tab }
+import ./rules/atlas
 import ./rules/board { Turn }
 import ./rules/sides { Side }
 import ./scene/shapes { Point }
@@ -7,7 +8,7 @@ import ./words { letter }
 
 // Sound needs a real browser, in which whole games are slow to play.
 pub fn open_muted(town: Int) -> BrowserTab {
-  tab = open_tab("/?town={town}")
+  tab = open_tab("/?town={atlas.label(town)}")
   tab.click("Sound")
   tab
 }

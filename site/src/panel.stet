@@ -2,17 +2,18 @@
 import icons { Icon }
 import ./lamps { LampRow }
 import ./play
+import ./rules/atlas
 import ./words
 
 pub view Panel() {
   <section class="panel" aria-label="This town" tabindex="-1">
     <div class="title">
-      <h2><small>"Town {play.number}"</small>{play.place.name}</h2>
-      <LampRow lit={play.saved.lamps_in(play.number)}/>
+      <h2><small>"Town {atlas.label(play.town_id)}"</small>{play.place.name}</h2>
+      <LampRow lit={play.saved.lamps_in(play.town_id)}/>
     </div>
     <Tally/>
     <Message/>
-    <p class="how" class.needed={play.number == 1} class.done={play.is_sealed}>
+    <p class="how" class.needed={play.town_id == 1} class.done={play.is_sealed}>
       "Drag a stone round, or tap its left or right side."
     </p>
     <div class="buttons">
@@ -35,7 +36,7 @@ view Onward() {
   }
 
   <button
-    key={play.number}
+    key={play.town_id}
     class.primary={play.is_sealed}
     on.click={if event.click_count < 2 { go_on() }}
   >

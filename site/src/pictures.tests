@@ -1,5 +1,6 @@
 // Ways to look at the pixels that Chromium paints, after every style and layer has had its say.
 import test_tabs { BoundingBox, BrowserTab, css, open_blank_tab, wait }
+import ./rules/atlas
 import ./scene/shapes { Point }
 
 pub port Screenshots {
@@ -13,7 +14,7 @@ pub fn open_town(town: Int, is_still: Bool = false) -> BrowserTab {
   tab = open_blank_tab()
   tab.set_reduced_motion(is_still)
   tab.resize(1100, 600)
-  tab.visit("/?town={town}")
+  tab.visit("/?town={atlas.label(town)}")
   tab
 }
 

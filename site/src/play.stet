@@ -39,15 +39,15 @@ pub live saved = if @damaged_text is some(text) {
   @slot.value
 }
 
-pub var number = first_number()
-pub var place = atlas.place(@number)
-pub var game = attempt_in(@number).replay(@place.town())
-var is_hinted = attempt_in(@number).is_hinted
+pub var town_id = first_town()
+pub var place = atlas.place(@town_id)
+pub var game = attempt_in(@town_id).replay(@place.town())
+var is_hinted = attempt_in(@town_id).is_hinted
 pub var remark: Remark? = none
 
 pub live is_sealed = @game.board.is_sealed()
 pub live lamps_earned = progress.lamps_for(@game, @is_hinted)
-pub live can_undo = not @game.turns.is_empty() or @saved.put_aside.has(@number)
+pub live can_undo = not @game.turns.is_empty() or @saved.put_aside.has(@town_id)
 pub live can_restart = not @game.turns.is_empty() or @is_hinted
 
 // A mark is never left over from another position, and a hint is never shown without counting.
@@ -68,26 +68,23 @@ fn read_damaged_text() -> Text? {
 fn attempt_in(town: Int) -> Attempt { @saved.attempt_in(town) }
 
 // A link to a town comes before the one that was played last.
-fn first_number() -> Int {
-  asked = [router.query("town")?.to_int() else 0, @saved.town]
-  asked.first_where(town => atlas.has(town)) else 1
-}
+fn first_town() -> Int { atlas.linked(router.query("town") else "") else @saved.town }
 
 pub fn visit(town: Int) {
-  @number = town
+  @town_id = town
   @place = atlas.place(town)
   resume(@place.town(), attempt_in(town), :played_on)
-  router.replace("?town={town}")
+  router.replace("?town={atlas.label(town).lower_ascii()}")
 }
 
 pub fn move_on() {
-  if @is_sealed { visit(atlas.after(@number)) }
+  if @is_sealed { visit(atlas.after(@town_id)) }
 }
 
 // Every save writes the whole attempt, so a tab that fell behind would erase another tab's turns.
 fn catch_up() {
   @damaged_text = read_damaged_text()
-  attempt = attempt_in(@number)
+  attempt = attempt_in(@town_id)
   if attempt != current_attempt() { show(@game.town, attempt) }
 }
 
@@ -104,7 +101,7 @@ fn show(town: Town, attempt: Attempt) {
 }
 
 fn save(origin: Origin) {
-  (town, attempt, earned) = (@number, current_attempt(), @lamps_earned)
+  (town, attempt, earned) = (@town_id, current_attempt(), @lamps_earned)
   damaged = read_damaged_text()
   @slot.change(it => {
     if damaged is some(text) { it = saves.salvage(text, it) }
@@ -134,7 +131,7 @@ pub fn turn(wanted: Turn) {
 pub fn undo() {
   if @game.undo() is some(back) {
     after_turn(back)
-  } else if @saved.put_aside.get(@number) is some(earlier) {
+  } else if @saved.put_aside.get(@town_id) is some(earlier) {
     resume(@game.town, earlier, :brought_back)
     @remark = :brought_back
   }

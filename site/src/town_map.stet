@@ -18,7 +18,7 @@ pub view TownMap(on.close) {
   }
 
   progress = play.saved
-  visited = progress.visited(play.number)
+  visited = progress.visited(play.town_id)
 
   <dialog.Dialog class="cavern town-map" aria-label="Towns" on.close={on.close()}>
     <header>
@@ -36,10 +36,10 @@ pub view TownMap(on.close) {
     }
     <h3>"Off the map"</h3>
     <div class="towns">
-      for town in visited.filter(town => atlas.is_uncharted(town) and atlas.has(town)) {
+      for town in visited.filter(town => atlas.charted(town) is none) {
         <TownButton town={town} on.click={choose(town)}/>
       }
-      <button class="plain town" on.click={choose(atlas.first_undug(visited))}>
+      <button class="plain town" on.click={choose(atlas.first_undug(1, visited))}>
         <Icon name={icons.pickaxe}/><strong>"Dig a new town"</strong>
       </button>
     </div>
@@ -47,15 +47,15 @@ pub view TownMap(on.close) {
 }
 
 view TownButton(town: Int, ...button) {
-  is_current = town == play.number
+  is_current = town == play.town_id
   <button
     class="plain town"
     aria-current={if is_current { "true" } else { "false" }}
     autofocus={is_current}
     ...
   >
-    <small>{town}</small>
-    if not atlas.is_uncharted(town) { <Miniature board={named[town - 1].start}/> }
+    <small>{atlas.label(town)}</small>
+    if atlas.charted(town) is some(place) { <Miniature board={place.start}/> }
     <strong>{atlas.name(town)}</strong>
     <LampRow lit={play.saved.lamps_in(town)}/>
   </button>

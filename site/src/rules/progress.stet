@@ -1,4 +1,4 @@
-// What's remembered between visits. Towns are known by their numbers, which start at 1.
+// What's remembered between visits. Towns are known by the ids that atlas.stet gives them.
 import json { Json }
 import ./board { Board, Turn }
 import ./game { Game, are_allowed, is_allowed }

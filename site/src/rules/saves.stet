@@ -51,12 +51,16 @@ fn add_readable<T: Json + Copy + Owned + Equal>(edit known: Map<Int, T>, entries
   }
 }
 
+spec fn is_town(id: Int) -> Bool {
+  1 <= id <= atlas.last_number or atlas.river(1) <= id <= atlas.river(atlas.last_number)
+}
+
 // A save that the page wrote is never taken for a damaged one.
 pub proof fn good_save_is_whole(saved: Progress) {
-  require 1 <= saved.town <= atlas.last_number
+  require is_town(saved.town)
   require every town: Int {
     if saved.attempts.has(town) or saved.lamps.has(town) or saved.put_aside.has(town) {
-      1 <= town <= atlas.last_number
+      is_town(town)
     }
   }
 
