@@ -1,6 +1,6 @@
 // The one stone that's drawn off its notch, because it's rolling or because it's being dragged.
-// Setting any stone going takes the last one out of the player's hand, so its drag comes to
-// nothing.
+// If it's roped, its partner goes with it. Setting any stone going takes the last one out of the
+// player's hand, so its drag comes to nothing.
 import ./scene/swing { Swing }
 
 pub var moving: Swing? = none

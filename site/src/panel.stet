@@ -65,7 +65,7 @@ view Message() {
   <p class="message" role="status">
     match play.remark {
       some(:refused(stone, blockers)) => <span class="refusal">
-        {words.refusal(stone, blockers)}
+        {words.refusal(stone, play.game.board.rope_of(stone)?.partner, blockers)}
       </span>
       some(:hinted(hint)) => <span class="advice">{words.advice(hint)}</span>
       some(:brought_back) => {

@@ -21,6 +21,11 @@ pub fn description(index: Int, board: Board) -> Text {
     }
   }
 
+  if stone.rope is some(rope) {
+    effect = if rope.kind == :straight { "the same way" } else { "the opposite way" }
+    text.add(" A {rope.kind.name} rope joins it to {letter(rope.partner)}, which turns {effect}.")
+  }
+
   for side in stone.tunnels.list() {
     state = if stone.open_tunnels().has(side) { "open" } else { "sealed" }
     text.add(" The tunnel to the {side.name} is {state}.")
@@ -29,13 +34,15 @@ pub fn description(index: Int, board: Board) -> Text {
   text
 }
 
-pub fn refusal(stone: Int, blockers: [Int]) -> Text {
+pub fn refusal(stone: Int, partner: Int?, blockers: [Int]) -> Text {
   names = listed(blockers.map(blocker => letter(blocker)))
   verb = if blockers.size == 1 { "has" } else { "have" }
-  "Stone {letter(stone)} won't turn. {names} {verb} solid rock in its way."
+  other = partner else return "Stone {letter(stone)} won't turn. {names} {verb} solid rock in its way."
+  pair = listed([letter(min(stone, other)), letter(max(stone, other))])
+  "{pair} are roped, and won't turn. {names} {verb} solid rock in their way."
 }
 
-expect refusal(4, [1, 3]) == "Stone E won't turn. B and D have solid rock in its way."
+expect refusal(4, none, [1, 3]) == "Stone E won't turn. B and D have solid rock in its way."
 
 pub fn advice(hint: Hint) -> Text {
   left = hint.turns_left.with_noun("turn", "turns")

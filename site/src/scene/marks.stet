@@ -1,41 +1,46 @@
 // What's drawn over the stones to explain a refusal or to give a hint.
 import ../play { Remark }
-import ../rules/board { Board, Stone }
-import ../rules/sides { Way }
+import ../rules/board { Board, Cell, Stone, Turn }
+import ../rules/sides { Side, Way }
 import ./shapes
 
 pub view Marks(remark: Remark, board: Board) {
   match remark {
     :refused(stone, blockers) => {
-      for index in blockers {
-        <Blocker blocker={board.stones[index]} blocked={board.stones[stone]}/>
-      }
+      blocked = [stone, board.rope_of(stone)?.partner else stone].map(it => board.stones[it].cell)
+      for index in blockers { <Blocker blocker={board.stones[index]} blocked={blocked}/> }
     }
     :hinted(hint) => {
-      stone = board.stones[hint.turn.stone]
-      <g class="mark hint" transform="translate({shapes.center(stone.cell).svg()})">
-        <path
-          class="tint"
-          d={shapes.outline(stone.scoops)}
-          transform="rotate({play.angle_of(hint.turn.stone)})"
-        />
-        <TurnArrow way={hint.turn.way}/>
-      </g>
+      <Advised turn={hint.turn} board={board}/>
+      if board.rope_of(hint.turn.stone) is some(rope) {
+        <Advised turn={Turn { stone: rope.partner, way: rope.kind.carry(hint.turn.way) }} board={board}/>
+      }
     }
     :brought_back => {}
   }
 }
 
-// The cross is on the very part of the blocker that's in the way.
-view Blocker(blocker: Stone, blocked: Stone) {
-  side = blocker.cell.side_toward(blocked.cell) else return
-
+// A cross is on each part of the blocker that's in the way, so one that blocks both of a pair has two.
+view Blocker(blocker: Stone, blocked: [Cell]) {
   <g class="mark blocker" transform="translate({shapes.center(blocker.cell).svg()})">
     <path class="tint" d={shapes.outline(blocker.scoops)}/>
-    <g transform="rotate({shapes.bearing(side)})">
-      <path class="jut" d="M -30 -40 A 50 50 0 0 1 30 -40 A 50 50 0 0 1 -30 -40 Z"/>
-      <path class="cross" d="M -4.5 -44.5 L 4.5 -35.5 M 4.5 -44.5 L -4.5 -35.5"/>
-    </g>
+    for side in Side.all {
+      faces_blocked = blocked.any(cell => blocker.cell.side_toward(cell) == side)
+      if blocker.scoops.has(side) or not faces_blocked { continue }
+      <g transform="rotate({shapes.bearing(side)})">
+        <path class="jut" d="M -30 -40 A 50 50 0 0 1 30 -40 A 50 50 0 0 1 -30 -40 Z"/>
+        <path class="cross" d="M -4.5 -44.5 L 4.5 -35.5 M 4.5 -44.5 L -4.5 -35.5"/>
+      </g>
+    }
+  </g>
+}
+
+view Advised(turn: Turn, board: Board) {
+  stone = board.stones[turn.stone]
+
+  <g class="mark hint" transform="translate({shapes.center(stone.cell).svg()})">
+    <path class="tint" d={shapes.outline(stone.scoops)} transform="rotate({play.angle_of(turn.stone)})"/>
+    <TurnArrow way={turn.way}/>
   </g>
 }
 

@@ -11,3 +11,12 @@ test "a free stone swings as far as it's pushed, and a blocked one only rattles"
   expect angle_of(0, Swing { stone: 1, angle: -70.0 }, board) == 0.0
   expect angle_of(0, Swing { stone: 0, angle: -70.0 }, board) == -2.0
 }
+
+test "a roped stone's partner swings with it, and only rattles if either is blocked" {
+  (rope, sign) = each(("↘", 1.0), ("⤡", -1.0))
+  free = sketch.read("\n.─.┐\n..{rope}\n...┴") else panic("the stones collide")
+  blocked = sketch.read("\n.─.╴\n..{rope}\n...┴") else panic("the stones collide")
+  swing = Swing { stone: 0, angle: -70.0 }
+  expect [0, 1, 2].map(stone => angle_of(stone, swing, free)) == [-70.0, 0.0, -70.0 * sign]
+  expect [0, 1, 2].map(stone => angle_of(stone, swing, blocked)) == [-2.0, 0.0, -2.0 * sign]
+}
