@@ -116,6 +116,17 @@ test "the stones and the buttons are all in view, in any shape of window" {
   }
 }
 
+test "the letters of the widest town can be read on the smallest phone" {
+  tab = open_blank_tab()
+  tab.resize(320, 568)
+  tab.visit("/?town=17")
+  (letters, hubs) = (tab.bounding_boxes(css(".letter")), tab.bounding_boxes(css(".hub")))
+
+  // A line of 11-pixel type is about 13 pixels high.
+  expect letters.size == 12 and letters.all(box => box.height >= 13.0)
+  for i, box in letters { expect box.width < hubs[i].width }
+}
+
 test "a small phone on its side doesn't cut off the town's name" {
   tab = open_blank_tab()
   tab.resize(568, 260)

@@ -39,7 +39,7 @@ pub view Millstone(index: Int, stone: Stone, angle: F64) {
         </g>
       }
     </g>
-    <circle class="hub" r="13"/>
+    <circle class="hub" r={shapes.hub_radius}/>
     <text class="letter" dy="0.35em">{words.letter(index)}</text>
   </g>
 }

@@ -4,6 +4,7 @@ import ../rules/board { Cell }
 import ../rules/sides { Side, Sides }
 
 pub const radius = 50.0
+pub const hub_radius = 15.0
 pub const spacing = 80.0
 pub const notch_degrees = 90.0
 
