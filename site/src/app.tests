@@ -142,6 +142,15 @@ test "the help shows a blocked stone and a free one, and keeps keys from the gam
   expect tab.count(css("dialog")) == 0 and tally(tab)[1] == "1"
 }
 
+test "the help shows both kinds of rope" {
+  tab = open_tab("/")
+  tab.press("?")
+  expect tab.texts(css("figure:has(.rope-straight) figcaption"))
+    == ["A straight rope turns both the same way."]
+  expect tab.texts(css("figure:has(.rope-crossed) figcaption"))
+    == ["A crossed rope turns them opposite ways."]
+}
+
 test "sound stays off once it's turned off" {
   tab = open_tab("/")
   expect tab.attribute("Sound", "aria-pressed") == "true"

@@ -8,9 +8,12 @@ import ./rules/board { Board }
 import ./rules/sketch
 import ./scene/marks { Marks }
 import ./scene/millstone { Millstone, Socket }
+import ./scene/rope { Ropes }
 
 const blocked_pair = sketch.read("\n.└.╷") else panic("the stones collide")
 const free_pair = sketch.read("\n.└.╴") else panic("the stones collide")
+const straight_pair = sketch.read("\n.└\n..↘\n...└") else panic("the stones collide")
+const crossed_pair = sketch.read("\n.└\n..⤡\n...└") else panic("the stones collide")
 
 pub view Help(on.close) {
   <dialog.Dialog class="cavern help" aria-label="How to play" on.close={on.close()}>
@@ -30,6 +33,14 @@ pub view Help(on.close) {
       "Drag a stone round, or tap its right side to turn it clockwise and its left side to turn "
       "it back. Each notch counts as one turn. There are no dead ends."
     </p>
+    <p>
+      "Under the river, some stones are roped in pairs. A pair turns together, as one turn, and "
+      "only while every neighbor of both stones faces them with a scoop."
+    </p>
+    <div class="examples">
+      <RopeExample board={straight_pair}>"A straight rope turns both the same way."</RopeExample>
+      <RopeExample board={crossed_pair}>"A crossed rope turns them opposite ways."</RopeExample>
+    </div>
     <ul class="scores">
       <li><LampRow lit={1}/>"Seal the town"</li>
       <li><LampRow lit={2}/>"Without a hint"</li>
@@ -44,12 +55,24 @@ pub view Help(on.close) {
 view Example(board: Board, children: view()) {
   <figure>
     <svg viewBox="-58 -58 196 116" aria-hidden="true">
-      for index, stone in board.stones key index { <Socket stone={stone}/> }
-      for index, stone in board.stones key index {
-        <Millstone index={index} stone={stone} angle={0.0}/>
-      }
+      <Stones board={board}/>
       <Marks remark={:refused(0, board.blockers(0))} board={board}/>
     </svg>
     <figcaption>children()</figcaption>
   </figure>
+}
+
+view RopeExample(board: Board, children: view()) {
+  <figure>
+    <svg viewBox="-58 -58 196 196" aria-hidden="true"><Stones board={board}/></svg>
+    <figcaption>children()</figcaption>
+  </figure>
+}
+
+view Stones(board: Board) {
+  for index, stone in board.stones key index { <Socket stone={stone}/> }
+  for index, stone in board.stones key index {
+    <Millstone index={index} stone={stone} angle={0.0}/>
+  }
+  <Ropes board={board}/>
 }

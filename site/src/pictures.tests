@@ -47,6 +47,8 @@ pub fn Color.is_lamplight(self) -> Bool { @red > 220 and @green > 150 and @red >
 
 pub fn Color.is_stone(self) -> Bool { @red > @green > @blue and @green > 120 and @blue > 75 }
 
+pub fn Color.is_rope(self) -> Bool { @red > @green > @blue and not @is_stone() }
+
 pub fn Color.is_wind(self) -> Bool { @blue > @red + 10 and @blue > @green and @blue > 110 }
 
 pub fn Color.is_warning(self) -> Bool { @red > 180 and @green < 90 and @blue < 90 }

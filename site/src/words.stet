@@ -37,7 +37,8 @@ pub fn description(index: Int, board: Board) -> Text {
 pub fn refusal(stone: Int, partner: Int?, blockers: [Int]) -> Text {
   names = listed(blockers.map(blocker => letter(blocker)))
   verb = if blockers.size == 1 { "has" } else { "have" }
-  other = partner else return "Stone {letter(stone)} won't turn. {names} {verb} solid rock in its way."
+  other =
+    partner else return "Stone {letter(stone)} won't turn. {names} {verb} solid rock in its way."
   pair = listed([letter(min(stone, other)), letter(max(stone, other))])
   "{pair} are roped, and won't turn. {names} {verb} solid rock in their way."
 }

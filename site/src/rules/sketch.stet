@@ -8,7 +8,8 @@
 // Here the first stone has scoops to the east and south, and covers the tunnel to its north. The
 // second has scoops to the east and west, so the tunnel to its east is open.
 //
-// A rope goes between two corners. It's `↘` or `↙` if it's straight, and `⤡` or `⤢` if it's crossed.
+// A rope goes between two corners. It's `↘` or `↙` if it's straight, and `⤡` or `⤢` if it's
+// crossed.
 import ./board { Board, Cell, Rope, RopeKind, Stone }
 import ./sides { Side, Sides }
 

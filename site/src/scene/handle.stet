@@ -73,6 +73,9 @@ pub view Handle(index: Int, stone: Stone) {
     if event.click_count == 0 { turn(:clockwise) } else if not @was_dragged { turn(way_at(event)) }
   }
 
+  // A roped stone's arrows go outside the rope's loop.
+  arrow_size = if stone.rope is none { 1.0 } else { 1.15 }
+
   <g
     id="stone-{index}"
     class="handle"
@@ -101,7 +104,7 @@ pub view Handle(index: Int, stone: Stone) {
       <path
         class="pointer"
         class.chosen={way == @hovered}
-        transform="scale({way.sign} 1)"
+        transform="scale({way.sign * arrow_size} {arrow_size})"
         d="M 14 -15 A 20.5 20.5 0 0 1 16 13 M 15.5 6 L 15 14 L 23 13"
       />
     }

@@ -4,6 +4,7 @@
 .jut { fill: #d5281c }
 .cross { stroke: #fff; stroke-width: 2.6; stroke-linecap: round }
 .hint .tint { fill: #7dffb038; stroke: #5df2a0 }
+.halo { fill: none; stroke: #d8f2cf; stroke-linecap: round; stroke-linejoin: round }
 .shaft { fill: none; stroke: #0b6b3e; stroke-width: 5; stroke-linecap: round }
 .head { fill: #0b6b3e; stroke: #0b6b3e; stroke-linejoin: round }
 

@@ -8,19 +8,25 @@ pub view Marks(remark: Remark, board: Board) {
   match remark {
     :refused(stone, blockers) => {
       blocked = [stone, board.rope_of(stone)?.partner else stone].map(it => board.stones[it].cell)
-      for index in blockers { <Blocker blocker={board.stones[index]} blocked={blocked}/> }
+      for index in blockers {
+        <Blocker blocker={board.stones[index]} blocked={blocked}/>
+      }
     }
     :hinted(hint) => {
       <Advised turn={hint.turn} board={board}/>
       if board.rope_of(hint.turn.stone) is some(rope) {
-        <Advised turn={Turn { stone: rope.partner, way: rope.kind.carry(hint.turn.way) }} board={board}/>
+        <Advised
+          turn={Turn { stone: rope.partner, way: rope.kind.carry(hint.turn.way) }}
+          board={board}
+        />
       }
     }
     :brought_back => {}
   }
 }
 
-// A cross is on each part of the blocker that's in the way, so one that blocks both of a pair has two.
+// A cross is on each part of the blocker that's in the way, so one that blocks both of a pair has
+// two.
 view Blocker(blocker: Stone, blocked: [Cell]) {
   <g class="mark blocker" transform="translate({shapes.center(blocker.cell).svg()})">
     <path class="tint" d={shapes.outline(blocker.scoops)}/>
@@ -39,16 +45,26 @@ view Advised(turn: Turn, board: Board) {
   stone = board.stones[turn.stone]
 
   <g class="mark hint" transform="translate({shapes.center(stone.cell).svg()})">
-    <path class="tint" d={shapes.outline(stone.scoops)} transform="rotate({play.angle_of(turn.stone)})"/>
+    <path
+      class="tint"
+      d={shapes.outline(stone.scoops)}
+      transform="rotate({play.angle_of(turn.stone)})"
+    />
     <TurnArrow way={turn.way}/>
   </g>
 }
 
+const shaft = "M -19.7 7.2 A 21 21 0 1 1 21 0"
+const head = "M 13 -2 H 29 L 20 11 Z"
+
+// The halo sets it off from a rope.
 view TurnArrow(way: Way) {
   <g class="arrow" transform="scale({way.sign} 1)">
     <g class="circling">
-      <path class="shaft" d="M -19.7 7.2 A 21 21 0 1 1 21 0"/>
-      <path class="head" d="M 13 -2 H 29 L 20 11 Z"/>
+      <path class="halo" d={shaft} stroke-width="8"/>
+      <path class="halo" d={head} stroke-width="3.5"/>
+      <path class="shaft" d={shaft}/>
+      <path class="head" d={head}/>
     </g>
   </g>
 }

@@ -1,8 +1,9 @@
 // The marks as the player sees them, judged from screenshots. These need `stet test --scripts`.
-// They play Nine Monks, whose stones stand three by three.
+// Most play Nine Monks, whose stones stand three by three.
 import test_tabs
 import ../helpers { make_turns, message }
 import ../pictures { Screenshots, Sight, look_at_stones, open_town }
+import ../rules/atlas
 import ../words { letter }
 
 with test_tabs, Screenshots = process("../../host/read_screenshot.py")
@@ -72,4 +73,20 @@ test "a hint turns its stone green, with an arrow that points the way that the w
   expect message(tab).starts_with("Turn {letter(stone)} {way.name}.")
   expect tints(plain, hinted) == ["{letter(stone)} green"]
   expect arrow_way(hinted, stone) == way
+}
+
+test "a pair's blockers turn red wherever they're in its way, and a hint has an arrow for each" {
+  set_time_limit(2m)
+  tab = open_town(atlas.river(2))
+  plain = look_at_stones(tab, "pair-unrefused")
+  make_turns(tab, "C>")
+  refused = look_at_stones(tab, "pair-refused")
+  expect tints(plain, refused) == ["B red", "D red"]
+  expect warnings(refused, 1) == [90.0, 180.0] and warnings(refused, 3) == [90.0]
+  make_turns(tab, "A> D> A> B> B>")
+  unhinted = look_at_stones(tab, "pair-unhinted")
+  tab.click("Hint")
+  hinted = look_at_stones(tab, "pair-hinted")
+  expect tints(unhinted, hinted) == ["C green", "E green"]
+  expect arrow_way(hinted, 2) == :counterclockwise and arrow_way(hinted, 4) == :clockwise
 }

@@ -6,6 +6,7 @@ import ./layout { Layout }
 import ./marks { Marks }
 import ./millstone { Millstone, Socket, StonePaints }
 import ./rooms { Rooms }
+import ./rope { Ropes }
 import ./tunnels { Mouths, TunnelPaints, Tunnels }
 
 pub view Scene() {
@@ -31,6 +32,7 @@ pub view Scene() {
         <Millstone index={index} stone={stone} angle={play.angle_of(index)}/>
       }
     </g>
+    <g><Ropes board={@start}/></g>
     <g>
       if play.remark is some(remark) { <Marks remark={remark} board={board}/> }
     </g>
