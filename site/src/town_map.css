@@ -24,6 +24,8 @@
 .town strong { font: 600 0.95rem/1.2 var(--font-heading) }
 .town small { position: absolute; top: 0.3rem; left: 0.45rem; font-size: 0.7rem; color: var(--faded) }
 .miniature { width: 4.8rem; max-width: 100%; fill: #dfc493; stroke: #33211f; stroke-width: 5 }
+.miniature :global(.shade) { stroke: #a8400c; stroke-width: 13 }
+.miniature :global(:is(.hemp, .twist)) { display: none }
 
 @media (max-width: 46rem) {
   .towns { grid-template-columns: repeat(3, 1fr) }

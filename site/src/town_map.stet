@@ -5,7 +5,8 @@ import ./lamps { LampRow }
 import ./play
 import ./rules/atlas
 import ./rules/board { Board }
-import ./rules/places { named }
+import ./rules/places { named, named_river }
+import ./scene/rope { Ropes }
 import ./scene/shapes
 
 const depths: [Str] = ["Under the fields", "Under the roots", "Under the springs"]
@@ -18,7 +19,6 @@ pub view TownMap(on.close) {
   }
 
   progress = play.saved
-  visited = progress.visited(play.town_id)
 
   <dialog.Dialog class="cavern town-map" aria-label="Towns" on.close={on.close()}>
     <header>
@@ -34,16 +34,32 @@ pub view TownMap(on.close) {
         }
       </div>
     }
-    <h3>"Off the map"</h3>
+    <h3>"Under the river"</h3>
     <div class="towns">
-      for town in visited.filter(town => atlas.charted(town) is none) {
+      for town in atlas.river(1)..=atlas.river(named_river.size) {
         <TownButton town={town} on.click={choose(town)}/>
       }
-      <button class="plain town" on.click={choose(atlas.first_undug(1, visited))}>
-        <Icon name={icons.pickaxe}/><strong>"Dig a new town"</strong>
-      </button>
     </div>
+    <h3>"Downstream"</h3>
+    <DugTowns first={atlas.river(1)} on.choose={choose(value)}>"Dig a river town"</DugTowns>
+    <h3>"Off the map"</h3>
+    <DugTowns first={1} on.choose={choose(value)}>"Dig a new town"</DugTowns>
   </dialog.Dialog>
+}
+
+// The towns of the same kind as the first that have been dug, and a button that digs another.
+view DugTowns(first: Int, children: view(), on.choose: Int) {
+  visited =
+    play.saved.visited(play.town_id).filter(it => atlas.is_river(it) == atlas.is_river(first))
+
+  <div class="towns">
+    for town in visited.filter(town => atlas.charted(town) is none) {
+      <TownButton town={town} on.click={on.choose(town)}/>
+    }
+    <button class="plain town" on.click={on.choose(atlas.first_undug(first, visited))}>
+      <Icon name={icons.pickaxe}/><strong>children()</strong>
+    </button>
+  </div>
 }
 
 view TownButton(town: Int, ...button) {
@@ -70,5 +86,6 @@ view Miniature(board: Board) {
     for i, stone in board.stones key i {
       <path d={shapes.outline(stone.scoops)} transform="translate({centers[i].svg()})"/>
     }
+    <Ropes board={board}/>
   </svg>
 }

@@ -1,5 +1,5 @@
 import test_tabs { css, open_tab }
-import ./helpers { make_turns, open_muted, tally }
+import ./helpers { make_turns, open_muted, position, tally }
 
 with test_tabs
 
@@ -8,7 +8,8 @@ test "the map lists every named town with its lamps, and goes to the one that's 
   make_turns(tab, "B< B< B< A>")
   tab.click("Next")
   tab.click("Towns")
-  expect tab.texts(css(".town strong")) == named.map(place => place.name) + ["Dig a new town"]
+  expect tab.texts(css(".town strong"))
+    == (named + named_river).map(place => place.name) + ["Dig a river town", "Dig a new town"]
   expect tab.texts(css(".town[aria-current=true] strong")) == ["Three Sisters"]
   expect tab.texts(css(".total")) == ["2 lamps lit"]
   expect tab.attribute(css(".town:has(.lit) .lamps"), "aria-label") == "2 of 3 lamps"
@@ -37,7 +38,8 @@ test "each new town that's dug stays on the map" {
 
   expect tab.address().ends_with("?town=20")
   tab.click("Towns")
-  expect tab.texts(css(".town strong"))[18..] == ["Juniper Cellar", "Moth Stair", "Dig a new town"]
+  expect tab.texts(css(".town strong"))[24..]
+    == ["Dig a river town", "Juniper Cellar", "Moth Stair", "Dig a new town"]
 }
 
 test "digging a new town doesn't give the one that a link has just opened" {
@@ -58,4 +60,37 @@ test "the map shows the town on the screen once, and digs one that it didn't lis
   listed = tab.texts(css(".town small")).map(number => "Town {number}")
   tab.click("Dig a new town")
   expect not listed.has(tab.texts(css("h2 small"))[0])
+}
+
+test "the named river towns have their own row, with ropes in the miniatures" {
+  tab = open_muted(1)
+  tab.click("Towns")
+  expect tab.texts(css("h3"))[3] == "Under the river"
+  row = ".towns:nth-of-type(4)"
+  expect tab.texts(css("{row} small")) == ["R1", "R2", "R3", "R4", "R5", "R6"]
+  expect List.filled_by(6, i => tab.count(css("{row} .town:nth-child({i + 1}) .rope")))
+    == [1, 1, 1, 2, 2, 3]
+  expect tab.count(css(".miniature .rope")) == 10
+  tab.click(css(".town strong", text: "Eel Trap"))
+  expect tab.address().ends_with("?town=r2") and tally(tab) == ["3 of 3", "0", "8"]
+}
+
+test "river towns and plain ones are dug and listed apart, and are the same for everyone" {
+  set_time_limit(2m)
+  tab = open_muted(atlas.river(1))
+  elsewhere = open_tab("/?town=R7", browser: "other")
+  for label in ["R7", "R8"] {
+    tab.click("Towns")
+    tab.click("Dig a river town")
+    expect tab.texts(css("h2 small")) == ["Town {label}"] and tab.count(css(".rope")) == 1
+    expect (position(tab) == position(elsewhere)) == (label == "R7")
+  }
+
+  tab.click("Towns")
+  tab.click("Dig a new town")
+  expect tab.has_text(css("h2"), "Juniper Cellar") and tab.texts(css("h2 small")) == ["Town 19"]
+  expect tally(tab)[2] == "15" and tab.count(css(".rope")) == 0
+  tab.click("Towns")
+  expect tab.texts(css(".towns:nth-of-type(5) small")) == ["R7", "R8"]
+  expect tab.texts(css(".towns:nth-of-type(6) small")) == ["19"]
 }
