@@ -1,6 +1,8 @@
 // Saves that can't be read, in part or at all.
+import json
 import test_tabs { BrowserTab, css, open_blank_tab }
 import ./helpers { choose_town, lamps, make_turns, tally }
+import ./rules/progress { Progress }
 
 with test_tabs
 
@@ -85,18 +87,26 @@ fn save_with(at: Int, entry: Str) -> Text {
   "\{{town}\"attempts\":[{lists[0]}],\"put_aside\":[{lists[1]}],\"lamps\":[{lists[2]}]}"
 }
 
+fn stored_progress(tab: BrowserTab) -> Progress {
+  json.try_decode<Progress>(tab.stored(:local, "progress") else "") else panic("it's still damaged")
+}
+
 // Both show the same game and, once they've saved, hold the same progress.
 fn expect_same_progress(damaged: BrowserTab, good: BrowserTab) {
   shown = css(".panel :is(h2, dd, button:enabled)")
   expect damaged.texts(shown) == good.texts(shown) and lamps(damaged) == lamps(good)
   text = damaged.stored(:local, "progress")
+
+  // A second damaged text is kept beside the first.
+  is_second = damaged.stored(:local, "progress.unread") is not none
+  kept_under = if is_second { "progress.unread.2" } else { "progress.unread" }
   for tab in [damaged, good] {
     // Nothing is written unless it has changed, and one of these changes any game.
     for key in ["h", "u"] { tab.press(key) }
   }
 
-  expect damaged.stored(:local, "progress") == good.stored(:local, "progress")
-  expect damaged.stored(:local, "progress.unread") == text and warning(damaged) == ""
+  expect stored_progress(damaged) == stored_progress(good)
+  expect damaged.stored(:local, kept_under) == text and warning(damaged) == ""
 }
 
 test "a save with any one entry damaged opens just as it would without that entry" {

@@ -72,6 +72,9 @@ view Message() {
         "The earlier game is back."
         if play.is_sealed { " "<Praise/> }
       }
+      some(:no_such_town) => <span class="refusal">
+        "There's no such town, so here is {play.place.name} instead."
+      </span>
       none if play.is_sealed => <Praise/>
       none => "{play.place.saying}"
     }

@@ -14,7 +14,13 @@ import ./scene/swing { Swing }
 import ./sound
 
 // What the page is pointing out. It's about one position, so it goes when any stone turns.
-pub type Remark = refused(stone: Int, blockers: List<Int>) | hinted(Hint) | brought_back
+pub type Remark =
+  | refused(stone: Int, blockers: List<Int>)
+  | hinted(Hint)
+  | brought_back
+  | no_such_town
+
+pub type Loss = some_progress | all_progress
 
 const rattle_speed = 150.0
 const save_key = "progress"
@@ -31,7 +37,17 @@ var own_text: Text? = none
 // While the save is damaged, the slot has the last one that it could read, if any. The next save
 // replaces the damaged text, which the slot then keeps under "progress.unread".
 var damaged_text = read_damaged_text()
-pub live is_damaged = @slot.is_unreadable
+
+// A link writes a good save before the player could read of the damage, so this outlasts that one.
+var loss_at_opening: Loss? = none
+
+pub live loss: Loss? = if @loss_at_opening is not none or not @slot.is_unreadable {
+  @loss_at_opening
+} else if @saved == Progress {} {
+  :all_progress
+} else {
+  :some_progress
+}
 
 pub live saved = if @damaged_text is some(text) {
   saves.salvage(text, @slot.value)
@@ -55,7 +71,7 @@ tested claim match @remark {
   some(:refused(stone, blockers)) =>
     not blockers.is_empty() and blockers == @game.board.blockers(stone)
   some(:hinted(hint)) => @is_hinted and @game.hint() == hint
-  some(:brought_back) | none => true
+  some(:brought_back | :no_such_town) | none => true
 }
 
 fn read_damaged_text() -> Text? {
@@ -70,11 +86,27 @@ fn attempt_in(town: Int) -> Attempt { @saved.attempt_in(town) }
 // A link to a town comes before the one that was played last.
 fn first_town() -> Int { atlas.linked(router.query("town") else "") else @saved.town }
 
+task follow_link {
+  asked = router.query("town") else return
+  if atlas.linked(asked) is none {
+    @remark = :no_such_town
+    show_address()
+  } else {
+    found = @loss
+    save(:played_on)
+    @loss_at_opening = found
+  }
+}
+
+fn show_address() {
+  router.replace("?town={atlas.label(@town_id).lower_ascii()}")
+}
+
 pub fn visit(town: Int) {
   @town_id = town
   @place = atlas.place(town)
   resume(@place.town(), attempt_in(town), :played_on)
-  router.replace("?town={atlas.label(town).lower_ascii()}")
+  show_address()
 }
 
 pub fn move_on() {
@@ -109,6 +141,7 @@ fn save(origin: Origin) {
   })
 
   @damaged_text = none
+  if not @slot.has_failed { @loss_at_opening = none }
   @own_text = Storage.get(:local, save_key)
 }
 

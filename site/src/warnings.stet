@@ -1,12 +1,11 @@
 // A damaged save, and Stet's own notices, such as that there was no room to save.
 import notices { Notice, Notices }
 import ./play
-import ./rules/progress { Progress }
 
 pub view Warnings() {
-  if play.is_damaged {
+  if play.loss is some(loss) {
     <p class="trouble damage" role="alert">
-      if play.saved == Progress {} {
+      if loss == :all_progress {
         "Your saved progress couldn't be read, so the game starts afresh."
       } else {
         "Some saved progress couldn't be read. The rest has been kept."

@@ -21,7 +21,7 @@ pub view Marks(remark: Remark, board: Board) {
         />
       }
     }
-    :brought_back => {}
+    :brought_back | :no_such_town => {}
   }
 }
 

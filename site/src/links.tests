@@ -1,0 +1,74 @@
+// Opening the page by a link to a town, or to one that doesn't exist.
+import test_tabs { BrowserTab, css, open_blank_tab, open_tab }
+import ./helpers { lamps, make_turns, message, open_muted, tally }
+import ./rules/atlas { river }
+
+with test_tabs
+
+fn warning(tab: BrowserTab) -> Text { tab.texts(css(".damage")).join("") }
+
+fn open_with(save: Str, address: Str) -> BrowserTab {
+  tab = open_blank_tab()
+  tab.store(:local, "sound", "false")
+  tab.store(:local, "progress", save)
+  tab.visit(address)
+  tab
+}
+
+test "a good link makes its town the last one played, even before a turn" {
+  (link, name) = each(("r2", "Eel Trap"), ("R2", "Eel Trap"), ("5", "Dovecote"))
+  tab = open_tab("/?town={link}")
+  expect not message(tab).contains("no such town")
+  tab.visit("/")
+  expect tab.has_text(css("h2"), name) and not message(tab).contains("no such town")
+}
+
+test "a link to a town that doesn't exist says so, and shows the last town at its own address" {
+  tab = open_muted(river(2))
+  tab.visit("/?town={each("r0", "r1000000", "0", "well", "", "1000000", "{river(1)}")}")
+  expect tab.texts(css("h2 small")) == ["Town R2"] and tab.address().ends_with("/?town=r2")
+  expect message(tab) == "There's no such town, so here is Eel Trap instead."
+  expect warning(tab) == ""
+  if each(true, false) { tab.reload() } else { make_turns(tab, "A>") }
+  expect message(tab) == "A crossed rope turns its two stones opposite ways."
+}
+
+test "a link keeps its town's game, its hint and the game that was put aside" {
+  tab = open_muted(river(1))
+  make_turns(tab, "C> A> D>")
+  for button in ["Restart", "Hint"] { tab.click(button) }
+  make_turns(tab, "C<")
+  for link in ["2", "r1"] { tab.visit("/?town={link}") }
+  expect tally(tab)[1] == "1"
+  for _ in 0..2 { tab.click("Undo") }
+  make_turns(tab, "B< A>")
+  expect lamps(tab) == "1 of 3 lamps"
+}
+
+test "a link doesn't hide that the save was damaged, and still makes its town the last" {
+  (save, told, lit) = each(
+    ("[", "Your saved progress couldn't be read, so the game starts afresh.", 0),
+    (`{"lamps":[[1,4],[2,3]]}`, "Some saved progress couldn't be read. The rest has been kept.", 3),
+  )
+  tab = open_with(save, "/?town=r2")
+  expect tab.texts(css("h2 small")) == ["Town R2"] and warning(tab) == told
+  expect tab.stored(:local, "progress.unread") == save
+  if each(true, false) { tab.visit("/") } else { make_turns(tab, "A>") }
+  expect tab.texts(css("h2 small")) == ["Town R2"] and warning(tab) == ""
+  tab.click("Towns")
+  expect tab.texts(css(".total")) == ["{lit} lamps lit"]
+}
+
+test "a bad link and a damaged save are each reported" {
+  tab = open_with("[", "/?town=well")
+  expect message(tab) == "There's no such town, so here is Doorstep instead."
+  expect warning(tab).contains("couldn't be read") and tab.address().ends_with("/?town=1")
+}
+
+test "a link opens its town when there's no room to save" {
+  tab = open_blank_tab()
+  tab.store(:local, "progress", "[")
+  tab.set_storage_full(true)
+  tab.visit("/?town=r2")
+  expect tally(tab) == ["3 of 3", "0", "8"] and warning(tab).contains("starts afresh")
+}
