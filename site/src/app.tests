@@ -84,6 +84,14 @@ test "a hint is for the position on the screen, and goes when that changes" {
     == ["Turn A clockwise. The shortest way from here takes 1 turn."]
 }
 
+test "the panel says what a hint costs, for as long as there's a Hint button" {
+  tab = open_muted(1)
+  cost = "A hint limits this attempt to one lamp."
+  expect tab.is_visible(cost) and tab.attribute("Hint", "aria-describedby") == "hint-cost"
+  make_turns(tab, "B> A>")
+  expect not tab.is_visible(cost) and tab.attribute("Next", "aria-describedby") is none
+}
+
 test "Restart goes back to the first position" {
   tab = open_tab("/")
   expect tab.is_disabled("Undo") and tab.is_disabled("Restart")

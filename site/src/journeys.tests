@@ -110,7 +110,7 @@ test "the stones and the buttons are all in view, in any shape of window" {
   stones = tab.bounding_boxes(css(".handle"))
   expect stones.all(box => box.width >= 44.0 and not box.overlaps(panel))
   expect not panel.overlaps(tab.bounding_box(css("h1")))
-  for box in stones + tab.bounding_boxes(css("button")) {
+  for box in stones + tab.bounding_boxes(css("button")) + [tab.bounding_box(css("#hint-cost"))] {
     expect box.x >= 0.0 and box.x + box.width <= F64(width)
     expect box.y >= 0.0 and box.y + box.height <= F64(height)
   }

@@ -22,12 +22,13 @@ h2 small { display: block; margin-bottom: 0.3em; font: 500 0.75rem var(--font-sa
 .praise { color: #ffd27d }
 .advice { color: #8af0b8 }
 .how { margin: 0; font-size: 0.8rem; color: var(--faded) }
-.how.done { visibility: hidden }
-.buttons { display: flex; gap: 0.5rem }
+.done { visibility: hidden }
+.buttons { display: flex; flex-wrap: wrap; gap: 0.25rem 0.5rem }
 .buttons button { flex: 1; min-height: 2.75rem; padding-inline: 0.5rem }
+.buttons small { width: 100%; margin-bottom: -0.5rem; font-size: 0.75rem; line-height: 1.2; color: var(--faded); text-align: end }
 
 @media (orientation: portrait), (max-height: 30rem) {
-  .panel { gap: 0.6rem; padding: 0.9rem 1rem }
+  .panel { gap: 0.45rem; padding: 0.8rem 1rem 0.9rem }
   h2 { font-size: 1.35rem }
   h2 small { display: inline; margin-right: 0.7em }
   .how:not(.needed) { display: none }

@@ -24,6 +24,9 @@ pub view Panel() {
         <Icon name={icons.refresh_ccw}/>"Restart"
       </button>
       <Onward/>
+      <small id="hint-cost" class.done={play.is_sealed}>
+        "A hint limits this attempt to one lamp."
+      </small>
     </div>
   </section>
 }
@@ -38,6 +41,7 @@ view Onward() {
   <button
     key={play.town_id}
     class.primary={play.is_sealed}
+    aria-describedby={if play.is_sealed { none } else { "hint-cost" }}
     on.click={if event.click_count < 2 { go_on() }}
   >
     if play.is_sealed {

@@ -139,7 +139,7 @@ test "a Restart can't be undone into another town" {
 test "a double click on Next doesn't take a hint in the next town" {
   tab = open_tab("/")
   make_turns(tab, "B> A>")
-  tab.double_click(css(".buttons button:last-child"))
+  tab.double_click(css(".buttons button:last-of-type"))
   expect tab.has_text(css("h2"), "Three Sisters") and tab.count(css(".hint")) == 0
 }
 
