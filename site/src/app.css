@@ -1,8 +1,9 @@
 /* In a wide window the panel floats on the left, and the header lies over the sky. The page fills
    the window, and scrolls only if that's too small for the panel and the stones. */
 main {
+  --dock-width: clamp(17.5rem, 42vw, 22.5rem);
   display: grid;
-  grid-template: minmax(12rem, 1fr) auto / clamp(17.5rem, 42vw, 22.5rem) minmax(0, 1fr);
+  grid-template: minmax(12rem, 1fr) auto / var(--dock-width) minmax(0, 1fr);
   min-width: 33rem;
   min-height: 100dvh;
   overflow: clip;
@@ -21,7 +22,7 @@ header {
 
 header button { pointer-events: auto; min-width: 2.5rem; min-height: 2.5rem }
 h1 { margin: 0 auto 0 0; font-size: 1.6rem; color: #fff3da; text-shadow: 0 1px 10px #1a1030 }
-.stage { grid-area: 1 / 2; contain: size }
+.stage { position: relative; grid-area: 1 / 2; contain: size }
 .dock { z-index: 1; grid-area: 1 / 1 / -1; align-self: center; padding: 3.5rem 0 3.5rem 1.5rem }
 
 /* Warnings take their room from the stage, so they cover no stone and move no button. */

@@ -127,6 +127,24 @@ test "the letters of the widest town can be read on the smallest phone" {
   for i, box in letters { expect box.width < hubs[i].width }
 }
 
+// How far the rooms stop short of the window's left edge, and of its right.
+fn margins_of_rooms(town: Int, width: Int, height: Int) -> (F64, F64) {
+  tab = open_blank_tab()
+  tab.resize(width, height)
+  tab.visit("/?town={town}")
+  rooms = tab.bounding_boxes(css(".vault"))
+  last = rooms[rooms.size - 1]
+  (rooms[0].x, F64(width) - last.x - last.width)
+}
+
+test "the rooms are whole in town 18 on a laptop, and balanced in any large or upright window" {
+  set_time_limit(2m)
+  (town, width, height) = each((18, 1280, 800), (1, 1280, 800), (17, 1920, 1080), (18, 360, 640))
+  (left, right) = margins_of_rooms(town, width, height)
+  expect (left - right).abs() < 2.0
+  if (town, width) == (18, 1280) { expect right > 0.0 }
+}
+
 test "a small phone on its side doesn't cut off the town's name" {
   tab = open_blank_tab()
   tab.resize(568, 260)

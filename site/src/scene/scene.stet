@@ -1,4 +1,4 @@
-// The town in cross section.
+// The town in cross section. It's in three layers, so that the rooms can be placed by the window.
 import ../play
 import ./handle { Handle }
 import ./landscape { Rock, Sky }
@@ -15,15 +15,19 @@ pub view Scene() {
 
   board = play.game.board
 
-  <svg class="scene" viewBox={@plan.view_box()} role="group" aria-label="The stone doors">
-    <defs><StonePaints/><TunnelPaints/></defs>
+  <svg class="scene" viewBox={@plan.view_box()} aria-hidden="true">
     <g transform="translate({@plan.middle} {layout.ground_level})">
       <Sky is_night={board.is_sealed()}/>
       <Rock/>
     </g>
+  </svg>
+  <svg class="scene basement" viewBox={@plan.view_box()} role="none">
     <g transform="translate({@plan.middle} {@plan.rooms_top})">
       <Rooms is_lit={board.is_sealed()}/>
     </g>
+  </svg>
+  <svg class="scene" viewBox={@plan.view_box()} role="group" aria-label="The stone doors">
+    <defs><StonePaints/><TunnelPaints/></defs>
     <Tunnels tunnels={@plan.tunnels} board={board}/>
     for index, stone in board.stones key index { <Socket stone={stone}/> }
     <g><Mouths tunnels={@plan.tunnels} board={board}/></g>
