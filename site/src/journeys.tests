@@ -1,7 +1,8 @@
 // Whole games, judged only by what the page draws and says.
 import random
 import test_tabs { BoundingBox, BrowserTab, css, open_blank_tab, open_tab, wait }
-import ./helpers { angles, lamps, make_turns, message, open_muted, scoops, tally }
+import ./helpers { angles, lamps, make_turns, message, open_muted, position, scoops, tally }
+import ./rules/atlas { river }
 import ./rules/sides { Side }
 import ./words { letter }
 
@@ -23,13 +24,24 @@ fn placements(tab: BrowserTab, class: Str) -> List<List<Int>> {
   found
 }
 
-// The stones that are drawn next to this one, with solid rock toward it.
-fn drawn_blockers(tab: BrowserTab, axles: [List<Int>], stone: Int) -> List<Int> {
+// The stones that turn with this one, as its description has it, and the notches clockwise that
+// each goes for one of its own.
+fn turned_with(tab: BrowserTab, stone: Int) -> List<(Int, Int)> {
+  description = tab.attribute("Stone {letter(stone)}", "aria-description") else ""
+  (before, some(rest)) = description.cut_text(" rope joins it to ") else return [(stone, 1)]
+  [(stone, 1), (Int(rest[0]) - Int('A'), if before.ends_with("crossed") { -1 } else { 1 })]
+}
+
+// The stones that are drawn next to any of these, with solid rock toward it.
+fn drawn_blockers(tab: BrowserTab, axles: [List<Int>], stones: [Int]) -> List<Int> {
   var found = List<Int>()
   for other, axle in axles {
     for side in Side.all {
-      faces_it = axles[stone] == [axle[0] + 80 * side.across, axle[1] + 80 * side.down]
-      if faces_it and not scoops(tab, other).has(side) { found.push(other) }
+      next_door = [axle[0] + 80 * side.across, axle[1] + 80 * side.down]
+      faces_one = stones.any(stone => axles[stone] == next_door)
+      if faces_one and not scoops(tab, other).has(side) and not found.has(other) {
+        found.push(other)
+      }
     }
   }
 
@@ -68,7 +80,8 @@ fn follow_hints(tab: BrowserTab) -> Int {
 
 test "hints alone seal a town, in the number of turns that it gives as the fewest" {
   set_time_limit(3m)
-  tab = open_muted(each(1..=20))
+  town = if each(false, true) { river(each(1..=8)) } else { each(1..=20) }
+  tab = open_muted(town)
   fewest = tally(tab)[2]
   expect "{follow_hints(tab)}" == fewest and tally(tab)[1] == fewest
   expect lamps(tab) == "1 of 3 lamps"
@@ -76,19 +89,28 @@ test "hints alone seal a town, in the number of turns that it gives as the fewes
 
 test "in aimless play, the marks and tunnels agree with the stones, and hints still lead home" {
   set_time_limit(3m)
-  town = each(5, 9, 12, 16, 21)
+  town = each(5, 9, 12, 16, 21, river(3), river(4), river(5), river(8))
   tab = open_muted(town)
   axles = placements(tab, ".millstone")
   var rng = random.new(town)
   for _ in 0..60 {
     stone = rng.below(axles.size)
-    blockers = drawn_blockers(tab, axles, stone)
-    before = scoops(tab, stone)
-    make_turns(tab, letter(stone) + if rng.chance(0.5) { ">" } else { "<" })
+    moving = turned_with(tab, stone)
+    blockers = drawn_blockers(tab, axles, moving.map(it => it.0))
+    var expected = position(tab)
+    notches = if rng.chance(0.5) { 1 } else { -1 }
+    for (each_stone, gearing) in moving {
+      if not blockers.is_empty() { break }
+      expected[each_stone] = Side.all.filter(side => {
+        expected[each_stone].has(Side.all[(Int(side) - notches * gearing).floor_mod(4)])
+      })
+    }
+
+    make_turns(tab, letter(stone) + if notches == 1 { ">" } else { "<" })
     expect placements(tab, ".blocker") == blockers.map(blocker => axles[blocker])
-    expect (scoops(tab, stone) == before) == not blockers.is_empty()
+    expect position(tab) == expected
     expect tally(tab)[0].starts_with("{count_open_mouths(tab, axles)} of ")
-    expect angles(tab).count(angle => angle != 0.0) <= 1
+    for other, angle in angles(tab) { expect angle == 0.0 or moving.any(it => it.0 == other) }
   }
 
   expect follow_hints(tab) > 0

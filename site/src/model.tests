@@ -3,8 +3,8 @@
 import random
 import test_tabs { BrowserTab, css, open_tab }
 import ./helpers { choose_town, lamps, make_turns, open_muted, position, spelled, tally }
+import ./rules/atlas
 import ./rules/board { Board, Turn }
-import ./rules/places { named }
 import ./rules/sides { Way }
 import ./rules/solver
 
@@ -27,8 +27,12 @@ const mix: [Step] = [
   :restart, :reload, :same_town, :other_town, :other_tab,
 ]
 
-// The two towns that it plays are Doorstep and Three Sisters.
-const fewest: [Int] = [2, 4]
+// It plays two of these towns at a time.
+table Choice    | id: Int        | fewest: Int {
+  doorstep      | 1              | 2
+  three_sisters | 2              | 4
+  ferry_steps   | atlas.river(1) | 5
+}
 
 data Play { turns: List<Turn> = [], is_hinted: Bool = false }
 
@@ -36,6 +40,7 @@ data Play { turns: List<Turn> = [], is_hinted: Bool = false }
 data Tab { town: Int = 0 }
 
 data Model {
+  towns: List<Choice> = [:doorstep, :three_sisters],
   front: Tab = Tab {},
   behind: Tab = Tab {},
   plays: List<Play> = [Play {}, Play {}],
@@ -43,8 +48,10 @@ data Model {
   lamps: List<Int> = [0, 0],
 }
 
+fn Model.town(self) -> Choice { @towns[@front.town] }
+
 fn Model.board(self) -> Board {
-  var board = named[@front.town].start
+  var board = atlas.place(@town().id).start
   for turn in @plays[@front.town].turns { board = board.after(turn) }
   board
 }
@@ -55,7 +62,7 @@ fn Model.turn(edit self, turn: Turn) {
   if not @board().is_sealed() { return }
   @before_restart[@front.town] = none
   play = @plays[@front.town]
-  earned = if play.is_hinted { 1 } else if play.turns.size > fewest[@front.town] { 2 } else { 3 }
+  earned = if play.is_hinted { 1 } else if play.turns.size > @town().fewest { 2 } else { 3 }
   @lamps[@front.town] = max(@lamps[@front.town], earned)
 }
 
@@ -99,10 +106,10 @@ fn take_step(tab: BrowserTab, edit model: Model, step: Step, stray: Turn) {
       model.restart()
     }
     :reload => tab.reload()
-    :same_town => choose_town(tab, named[model.front.town].name)
+    :same_town => choose_town(tab, atlas.name(model.town().id))
     :other_town => {
       model.front.town = 1 - model.front.town
-      choose_town(tab, named[model.front.town].name)
+      choose_town(tab, atlas.name(model.town().id))
     }
     :other_tab => model.front = replace(edit model.behind, copy model.front)
   }
@@ -111,7 +118,7 @@ fn take_step(tab: BrowserTab, edit model: Model, step: Step, stray: Turn) {
 fn expect_agreement(tab: BrowserTab, model: Model) {
   (play, board) = (model.plays[model.front.town], model.board())
   expect position(tab) == board.stones.map(stone => stone.scoops.list())
-  expect tally(tab)[1..] == ["{play.turns.size}", "{fewest[model.front.town]}"]
+  expect tally(tab)[1..] == ["{play.turns.size}", "{model.town().fewest}"]
   expect lamps(tab) == "{model.lamps[model.front.town]} of 3 lamps"
   expect tab.count(css(".rooms.lit")) == if board.is_sealed() { 1 } else { 0 }
   expect tab.is_enabled("Undo")
@@ -124,7 +131,9 @@ fn expect_agreement(tab: BrowserTab, model: Model) {
 
 test "the page agrees with a plain model of positions, hints and lamps" {
   set_time_limit(3m)
-  var rng = random.new(each(0..8)), model = Model {}
+  seed = each(0..12)
+  var rng = random.new(seed), model = Model {}
+  if seed >= 8 { model.towns[1] = :ferry_steps }
   var tabs = [open_muted(1), open_tab("/?town=1")]
   for _ in 0..100 {
     step = mix[rng.below(mix.size)]

@@ -11,7 +11,9 @@ test "a tunnel under the stones goes round them to the surface" {
 }
 
 test "in every town, each tunnel climbs from its own stone to the surface and meets no other stone" {
-  board = atlas.place(each(1..=50)).start
+  set_time_limit(2m)
+  board =
+    atlas.place(if each(false, true) { atlas.river(each(1..=30)) } else { each(1..=50) }).start
   layout = Layout.of(board)
   expect layout.tunnels.size == board.stones.sum(stone => stone.tunnels.list().size)
   for tunnel in layout.tunnels {
