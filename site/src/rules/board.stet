@@ -151,6 +151,15 @@ pub fn Board.blockers(self, stone: Int) -> List<Int> {
   partner = @rope_of(stone)?.partner else stone
   var found = List<Int>()
   for index, other in @stones {
+    invariant every i: Int {
+      found.has(i)
+        == (0 <= i < index
+          and (@stones[i].juts_into(@stones[stone].cell)
+            or @stones[i].juts_into(@stones[partner].cell)))
+    }
+
+    invariant every i in 1..found.size { found[i - 1] < found[i] }
+
     if other.juts_into(@stones[stone].cell) or other.juts_into(@stones[partner].cell) {
       found.push(index)
     }
@@ -262,6 +271,16 @@ pub fn Board.open_tunnel_count(self) -> Int {
 // A stone can always be turned straight back.
 pub proof fn turns_back(board: Board, turn: Turn) {
   claim board.after(turn).after(turn.reversed()) == board
+
+  if not board.is_free(turn.stone) { return }
+  spec turned = board.after(turn)
+  prove turned.rope_of(turn.stone) == board.rope_of(turn.stone)
+  prove turned.is_free(turn.stone)
+  prove every stone in board.stones {
+    every way: Way { stone.turned(way).turned(way.reversed()) == stone }
+  }
+
+  prove every i, stone in board.stones { turned.after(turn.reversed()).stones[i] == stone }
 }
 
 // It makes no difference which stone of a pair is turned, and neither is ever free without the

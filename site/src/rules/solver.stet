@@ -27,6 +27,10 @@ pub fn free_turns(board: Board) -> List<Turn> {
 
   var turns = List<Turn>()
   for stone in 0..board.stones.size {
+    invariant every turn: Turn {
+      turns.has(turn) == (turn.stone < stone and board.is_free(turn.stone))
+    }
+
     if board.is_free(stone) {
       turns.push(Turn { stone, way: :clockwise })
       turns.push(Turn { stone, way: :counterclockwise })
