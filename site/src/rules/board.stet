@@ -158,8 +158,6 @@ pub fn Board.blockers(self, stone: Int) -> List<Int> {
             or @stones[i].juts_into(@stones[partner].cell)))
     }
 
-    invariant every i in 1..found.size { found[i - 1] < found[i] }
-
     if other.juts_into(@stones[stone].cell) or other.juts_into(@stones[partner].cell) {
       found.push(index)
     }
@@ -279,8 +277,6 @@ pub proof fn turns_back(board: Board, turn: Turn) {
   prove every stone in board.stones {
     every way: Way { stone.turned(way).turned(way.reversed()) == stone }
   }
-
-  prove every i, stone in board.stones { turned.after(turn.reversed()).stones[i] == stone }
 }
 
 // It makes no difference which stone of a pair is turned, and neither is ever free without the

@@ -28,7 +28,7 @@ const outlines: [Str] = [
   ".##./.###/###.",
 ]
 
-// The town for a seed whose tries all come to nothing, as about one in a hundred's do.
+// The town for a seed whose tries all come to nothing. That's about one seed in 200.
 const spare_picture = """
   ...o.....
   ...┤.─o..
