@@ -16,31 +16,32 @@ Without `--scripts`, the tests that look at screenshots are left out.
 - Drag a stone round, or tap its right side to turn it clockwise and its left side to turn it back. By keyboard, Tab to a stone and use the left and right arrows. `?` lists the other keys, each of which acts once however long it's held.
 - A stone has four notches, and each notch is one turn. A drag counts the shorter way round to where you let go, and half a circle counts the way that you dragged. If a notch on that way seals the town, the stone stops there. So three quarters of a circle is one turn the other way, even if the drag passes a sealing notch. Refused turns and undone turns don't count.
 - A rope joins two stones that stand corner to corner, and no stone has two. Turning either one turns both by a notch: the same way if the rope is straight, and opposite ways if it's crossed. That's one turn, for Undo, hints, Fewest and lamps, and a drag moves both. The pair turns only if every neighbor of both faces them with a scoop. Otherwise each stone that blocks either is marked and named once. A hint names one of the pair, and gives each its own arrow.
-- Only the river towns, R1 to R999999, have ropes, and none can be sealed without turning each of its pairs. R1 to R6 are named, and each takes more turns than the one before. The rest are dug, with at least eight stones, a rope and 20 turns. "Dig a river town" opens the first that hasn't been visited. They're saved as other towns are, and their lamps count in the total.
+- Only the river towns, R1 to R999999, have ropes, and none can be sealed without turning each of its pairs. R1 to R6 are named, and each takes more turns than the one before. The rest are dug, with eight stones, one rope and at least 20 turns. So that none is slow to open, the digger gives up after a fixed number of tries, and about one number in 200 gets the same spare town. "Dig a river town" opens the first that hasn't been visited. They're saved as other towns are, and their lamps count in the total.
 - Next leads from town 18 to R1, on through the river towns, and from the last to town 1. From town 19 it goes on through the numbered towns.
 - A town earns one lamp for being sealed, two if no hint was taken, and three if it also took the fewest turns. The panel says beside Hint what it costs. Restart begins an attempt with no hint counted, even if you remember the hints.
 - After Next, the focus is on the panel and not on Hint, so a second Enter or Space does nothing to the game.
 - Restart puts the game aside. Each town keeps one such game, through reloads and visits to other towns, and in every tab. Undo first takes back the new attempt's turns, and then brings the old game back, whole. The old game is dropped only when the new attempt seals the town, or when Restart puts aside another game of at least one turn. Its own hints come back with it, and a hint that's taken in its town meanwhile counts against it too.
 - Any town can be played at any time. The browser keeps your lamps and your position in each. Two tabs in the same town show the same game, and the best lamps are kept. An address such as `?town=23`, `?town=r7` or `?town=R7` is the same town for everyone.
 - Opening a link visits its town, which becomes the last one played, even before a turn. A link to a town that doesn't exist shows the last one played, corrects the address, and says that there's no such town.
-- If a save is damaged, only the entry that can't be read is left out: one town's game, its put-aside game or its lamps, or which town was last. An entry for a town that doesn't exist counts as damaged. A save that can't be split into entries starts afresh, though a page that's already open keeps what it had read. The page says that saved progress couldn't be read until it has written a good save, and the browser then keeps the damaged text under `progress.unread`. A link writes one as it opens, so there the warning stays until the save after that.
+- If a save is damaged, only the entry that can't be read is left out: one town's game, its put-aside game or its lamps, or which town was last. An entry for a town that doesn't exist counts as damaged. A save that can't be split into entries starts afresh, though a page that's already open keeps what it had read. The page says that saved progress couldn't be read until it has written a good save, and the browser then keeps the damaged text under `progress.unread`. A link writes one as it opens, so there the warning stays until the next good save, or a reload.
 
 ## The rules, and how they're kept
 
 **Proved, for any board**
 
-- A turn moves one stone by a quarter circle in the way that was asked, and only if every neighbor faces it with a scoop. Until the town is sealed, such a turn is always accepted.
-- No two stones share a cell, or face each other with solid rock on both sides. A stone that turns has room for its whole circle.
-- A refused turn changes nothing, and names exactly the stones that block it.
+- A turn moves a stone by a quarter circle in the way that was asked, and its partner the same way or the opposite way, as the rope has it. Nothing else moves, and neither of them does unless every neighbor of both faces them with a scoop. It makes no difference which of the pair is turned. Until the town is sealed, such a turn is always accepted.
+- No two stones share a cell, or face each other with solid rock on both sides. Each stone that turns has room for its whole circle, clear of its partner's too.
+- A refused turn changes nothing, and names exactly the stones that block the stone or its partner, each once.
 - A town counts as sealed exactly when no scoop faces a tunnel. That's also exactly when the count of open tunnels is zero. A town's layout has the board's tunnels and no others, and one counts as windy exactly when a scoop faces it.
-- Every town that can be played can be sealed from its start, in its "Fewest" turns and no fewer. The build solves each of the eighteen named towns.
+- Every town that can be played can be sealed from its start, in its "Fewest" turns and no fewer, and not without turning each of its pairs. The build solves each of the 24 named towns.
 - There are no dead ends. Until the town is sealed there's a hint, it's never a turn that would be refused, and it begins a shortest route from the current position. The number of turns that it gives is that route's length.
 - Undo takes back exactly the last turn.
 - A town that isn't sealed earns no lamp. A sealed one earns one if a hint is recorded, and otherwise three for a shortest route and two for any other. Recording an attempt never takes lamps away, and leaves the other towns' lamps and positions alone.
 - A game of any length that's recorded and replayed in the same town comes back as it was left, with its turns to undo and whether a hint was taken. Writing the progress as JSON and reading it back loses nothing. If a save has turns that the rules refuse, just those are left out, and replaying it never panics.
 - Recording a Restart puts aside any game of at least one turn. Whatever is recorded later, that game stays in its own town with every turn, until it's brought back, an attempt there earns a lamp, or Restart puts aside another. It counts as hinted exactly if it was, or if a hinted attempt has been recorded in its town since.
 - Progress that names only towns that exist is never taken for damaged once it's written. In a save's list of games, of put-aside games or of lamps, a town that has a readable entry gets an entry of its own, whatever the others hold. Splitting a save into its entries, and keeping the last town, are only tested.
-- The angle that's worked out for drawing is zero for all stones but one, and at most two degrees for a blocked stone.
+- The angle that's worked out for drawing is zero for all but one stone and its partner, and at most two degrees for a blocked stone or pair. The partner's is just as large, and opposite if the rope is crossed.
+- A link that's accepted, and Next, always name a town that exists. Which town is only tested.
 
 The compiler also checks that nothing writes to the browser's storage but `play.save` and the sound's switch.
 
@@ -50,22 +51,26 @@ They're about calls that return, and about values. None says that the page calls
 
 **Checked on every call**
 
-A town that's dug goes through the proved solver before it's shown. That the digger always comes up with one that passes is only tested, on twelve numbers.
+A town that's dug goes through the proved solver before it's shown. That the diggers always come up with one that passes, and that it's large and hard enough, is only tested, on twelve plain numbers and fifteen river ones, including one that gets the spare town. Another 12,000 river towns were tried once by hand.
 
 **Only tested**
 
 - That the search ends, and soon. No named town has more than 2,000 positions to search.
-- That the page saves each turn and hint, restores the right town, records each Restart, and has Undo bring the old game back. Tests compare a plain model with 800 random steps in two tabs, and with 216 series of three steps after a Restart. They also try a game of 49 turns, an old save and full storage.
+- That the page saves each turn and hint, restores the right town, records each Restart, and has Undo bring the old game back. Tests compare a plain model with 1,200 random steps in two tabs, some of them in R1, and with 216 series of three steps after a Restart. They also try a game of 49 turns, an old save and full storage.
 - That a save with any one entry damaged opens as it would without that entry, warns the player and keeps the text. Tests try seven kinds of damage in each kind of entry.
+- That a good link makes its town the last one played, that a bad one is reported and corrected, and that neither hides a damaged save.
 - That a mark belongs to the position on the screen, and that a hint which shows has been counted. That's a `tested claim` in play.stet, which is tried after every event in the page's tests.
 - That the outlines which are drawn keep clear of each other, even when a blocked stone rattles.
-- That the markup says what the rules do: the scoops, the marks, the open tunnels, the counts and the lamps. Tests play the first twenty towns by following the hints, and play five at random while reading the markup back.
-- That the player sees it. Tests read the pixels of screenshots, in a few towns. Each stone is painted in its own space, at rest and while it's dragged. Rock hides a sealed tunnel and wind fills an open one. The rooms light up when the town is sealed, and the panel shows its lamps. Just the blockers turn red, just the hinted stone turns green, and its arrow points the right way.
-- That the named towns and town 19 haven't changed.
+- That the markup says what the rules do: the scoops, the marks, the open tunnels, the counts and the lamps. Tests play the first twenty towns and the first eight river towns by following the hints, and play nine at random while reading the markup back.
+- That the player sees it. Tests read the pixels of screenshots, in a few towns. Each stone is painted in its own space, at rest and while it's dragged. Rock hides a sealed tunnel and wind fills an open one. The rooms light up when the town is sealed, and the panel shows its lamps. Just the blockers turn red, just the hinted stone or pair turns green, and each arrow points the right way. The two kinds of rope differ in shape at 360 by 640.
+- That a rope's path keeps off its stones' letters and tunnels, and that a click on it goes to the stone.
+- That the named towns, town 19 and R7 haven't changed.
 - Taps that slip, drags, interrupted drags, two fingers at once, and the keys. The keys are left to the browser while Alt, Ctrl or Meta is held. A held shortcut acts once, and no Enter or Space straight after the Next button changes the next town.
-- That everything is in view in five common shapes of window. In 25 smaller ones, where the page may scroll, no stone or button is cut off or covered. The title is never behind the panel, and is hidden only in a low window. In five sizes of window, the warnings of full storage and of a damaged save cover no stone or button.
+- That everything is in view in five common shapes of window. In 25 smaller ones, where the page may scroll, no stone or button is cut off or covered. The title is never behind the panel, and is hidden only in a low window. In five sizes of window, the warnings of full storage and of a damaged save cover no stone or button. Town 17's letters are at least 11 pixels at 320 by 568. The rooms are centered in the window, except in a low one, where the panel would hide them.
 
 **Not checked**
+
+No test times the digger. By hand, the river towns that use all of its tries took about 0.7 seconds more to open than town 1 did, in Chromium on a server, and most take under 0.2. No phone has been tried.
 
 The tests' browser doesn't play CSS animations, so nothing checks how long a fade takes, or which way the wind's dashes and the hint's arrow travel. No test wakes an old page by the browser's Back button. Nothing checks how the sounds sound, and nobody has tried the page with a screen reader.
 
@@ -73,12 +78,12 @@ The tests' browser doesn't play CSS animations, so nothing checks how long a fad
 
 | In site/src | What it has |
 |-|-|
-| rules/ | The board, the solver, a game, the towns, the digger and the saves. It has no vars or views |
-| play.stet, motion.stet | The game on the screen, and the one stone that's moving |
+| rules/ | The board, the solver, a game, the towns, the two diggers and the saves. It has no vars or views |
+| play.stet, motion.stet | The game on the screen, and the one stone or pair that's moving |
 | scene/ | The drawing and its geometry, and the handles that turn the stones |
 | app.stet, panel.stet, town_map.stet, help.stet, warnings.stet | The page around the drawing |
 | helpers.tests, pictures.tests | Ways for tests to play the page and look at it. site/host/read_screenshot.py decodes their screenshots, which stay in tmp/screenshots |
 
-Saved turns and links know a town only by its number, so changing a named town or the digger spoils them.
+Saved turns and links know a town only by its number, so changing a named town, a digger or the survey spoils them. In a save, R7 is 1000000007. A build from before the river towns takes such entries for damage.
 
 The page uses Stet's look, icons, dialog, notices, shortcuts and tooltips. It leaves out toasts, which would lie over the buttons or the stones on a phone. It also leaves out extra/undo, which keeps copies of a value, because a game's list of turns is already its history, its score and its save.
