@@ -3,7 +3,7 @@ test name {
   18        => "Deep Well"
   19        => "Juniper Cellar"
   river(1)  => "Ferry Steps"
-  river(6)  => "The Great Weir"
+  river(6)  => "Great Weir"
   river(19) => "Juniper Landing"
 }
 

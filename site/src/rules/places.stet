@@ -281,7 +281,7 @@ pub const named_river: List<Place> = [
       """,
   ),
   place(
-    "The Great Weir",
+    "Great Weir",
     "Three ropes hold back the whole river.",
     """
       .o.....o.
