@@ -21,6 +21,9 @@ Without `--scripts`, the tests that look at screenshots are left out.
 - A town earns one lamp for being sealed, two if no hint was taken, and three if it also took the fewest turns. The panel says beside Hint what it costs. Restart begins an attempt with no hint counted, even if you remember the hints.
 - After Next, the focus is on the panel and not on Hint, so a second Enter or Space does nothing to the game.
 - Restart puts the game aside. Each town keeps one such game, through reloads and visits to other towns, and in every tab. Undo first takes back the new attempt's turns, and then brings the old game back, whole. The old game is dropped only when the new attempt seals the town, or when Restart puts aside another game of at least one turn. Its own hints come back with it, and a hint that's taken in its town meanwhile counts against it too.
+- On Restart the stones roll back from where they stand, one stone or pair at a time and only by turns that the rules allow. They go the way that they came, leaving out detours. That takes at least a quarter of a second, and they're at rest within a second and a half, however long the game was. If they already stand as they began, nothing rolls.
+- The roll is only for show. It's silent and counts for nothing, and the panel, the wind, the lamps and the save are the new attempt's at once. A turn, a drag, a hint, Undo, the R key or choosing a town ends it, and acts on the starting position. The Restart button is disabled by then, as there's nothing to restart. The stones jump instead for someone who has asked for reduced motion, in another tab, and when Undo brings the old game back.
+- The map's title, lamp total and Close stay in view while its towns scroll, and never cover the town that has the focus.
 - Any town can be played at any time. The browser keeps your lamps and your position in each. Two tabs in the same town show the same game, and the best lamps are kept. An address such as `?town=23`, `?town=r7` or `?town=R7` is the same town for everyone.
 - Opening a link visits its town, which becomes the last one played, even before a turn. A link to a town that doesn't exist shows the last one played, corrects the address, and says that there's no such town.
 - If a save is damaged, only the entry that can't be read is left out: one town's game, its put-aside game or its lamps, or which town was last. An entry for a town that doesn't exist counts as damaged. A save that can't be split into entries starts afresh, though a page that's already open keeps what it had read. The page says that saved progress couldn't be read until it has written a good save, and the browser then keeps the damaged text under `progress.unread`. A link writes one as it opens, so there the warning stays until the next good save, or a reload.
