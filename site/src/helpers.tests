@@ -34,13 +34,22 @@ pub fn tally(tab: BrowserTab) -> List<Text> { tab.texts(css(".tally dd")) }
 
 // The sides that a stone's scoops face, found from the outline that's drawn.
 pub fn scoops(tab: BrowserTab, stone: Int) -> List<Side> {
-  outline = tab.attribute(css(".millstone:nth-child({stone + 1}) .face"), "d") else ""
+  scoops_in(tab, ".millstone:nth-child({stone + 1}) .face")
+}
+
+fn scoops_in(tab: BrowserTab, path: Str) -> List<Side> {
+  outline = tab.attribute(css(path), "d") else ""
   arcs = outline.split('A').list()
   Side.all.filter(side => arcs[1 + 2 * Int(side)].starts_with(" 52"))
 }
 
 pub fn position(tab: BrowserTab) -> List<List<Side>> {
   List.filled_by(tab.count(css(".millstone")), stone => scoops(tab, stone))
+}
+
+// The position that the player's taps meet, which the drawing lags behind while it rolls back.
+pub fn position_of_handles(tab: BrowserTab) -> List<List<Side>> {
+  List.filled_by(tab.count(css(".handle")), stone => scoops_in(tab, "#stone-{stone} .reach"))
 }
 
 // Makes turns by the keyboard. "B> A<" turns B clockwise, and then A counterclockwise.

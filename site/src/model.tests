@@ -1,8 +1,10 @@
 // Runs any mix of turns, hints, Undo, Restart, reloads and visits in two tabs, and on a plain model
 // of what README.md promises. The model shares only the proved board and solver with the page.
 import random
-import test_tabs { BrowserTab, css, open_tab }
-import ./helpers { choose_town, lamps, make_turns, open_muted, position, spelled, tally }
+import test_tabs { BrowserTab, css, open_tab, wait }
+import ./helpers {
+  choose_town, lamps, make_turns, open_muted, position, position_of_handles, spelled, tally,
+}
 import ./rules/atlas
 import ./rules/board { Board, Turn }
 import ./rules/sides { Way }
@@ -36,8 +38,8 @@ table Choice    | id: Int        | fewest: Int {
 
 data Play { turns: List<Turn> = [], is_hinted: Bool = false }
 
-// All that a tab has to itself is its town. The rest is the same in both.
-data Tab { town: Int = 0 }
+// All that a tab has to itself is its town and Restart's roll. The rest is the same in both.
+data Tab { town: Int = 0, may_be_rolling: Bool = false }
 
 data Model {
   towns: List<Choice> = [:doorstep, :three_sisters],
@@ -80,11 +82,13 @@ fn Model.hint(edit self) {
 }
 
 fn Model.restart(edit self) {
+  @front.may_be_rolling = @board() != atlas.place(@town().id).start
   if not @plays[@front.town].turns.is_empty() { @before_restart[@front.town] = @plays[@front.town] }
   @plays[@front.town] = Play {}
 }
 
 fn take_step(tab: BrowserTab, edit model: Model, step: Step, stray: Turn) {
+  if step != :other_tab { model.front.may_be_rolling = false }
   match step {
     :stray_turn | :wise_turn => {
       wise = solver.shortest_route(model.board())?.first() else stray
@@ -117,7 +121,8 @@ fn take_step(tab: BrowserTab, edit model: Model, step: Step, stray: Turn) {
 
 fn expect_agreement(tab: BrowserTab, model: Model) {
   (play, board) = (model.plays[model.front.town], model.board())
-  expect position(tab) == board.stones.map(stone => stone.scoops.list())
+  shown = if model.front.may_be_rolling { position_of_handles(tab) } else { position(tab) }
+  expect shown == board.stones.map(stone => stone.scoops.list())
   expect tally(tab)[1..] == ["{play.turns.size}", "{model.town().fewest}"]
   expect lamps(tab) == "{model.lamps[model.front.town]} of 3 lamps"
   expect tab.count(css(".rooms.lit")) == if board.is_sealed() { 1 } else { 0 }
@@ -141,6 +146,13 @@ test "the page agrees with a plain model of positions, hints and lamps" {
     if step == :other_tab { tabs.reverse() }
     take_step(tabs[0], edit model, step, stray)
     expect_agreement(tabs[0], model)
+
+    // Half of the players watch the roll to its end, and the others cut it short.
+    if model.front.may_be_rolling and seed % 2 == 0 {
+      wait(1500ms)
+      model.front.may_be_rolling = false
+      expect_agreement(tabs[0], model)
+    }
   }
 }
 

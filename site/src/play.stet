@@ -9,6 +9,7 @@ import ./rules/progress { Attempt, Origin, Progress }
 import ./rules/saves
 import ./rules/town { Town }
 import ./scene/drag
+import ./scene/roll { Roll }
 import ./scene/shapes { notch_degrees }
 import ./scene/swing { Swing }
 import ./sound
@@ -72,6 +73,11 @@ tested claim match @remark {
     not blockers.is_empty() and blockers == @game.board.blockers(stone)
   some(:hinted(hint)) => @is_hinted and @game.hint() == hint
   some(:brought_back | :no_such_town) | none => true
+}
+
+// The stones only roll back in an attempt that nothing has been done in, so never under a mark.
+tested claim if motion.rolling is not none {
+  current_attempt() == Attempt {} and @remark is none and motion.moving is none
 }
 
 fn read_damaged_text() -> Text? {
@@ -208,11 +214,14 @@ pub fn cancel_drag(stone: Int) {
 }
 
 pub fn restart() {
+  plan = Roll.back(@game, motion.moving)
   resume(@game.town, Attempt {}, :restarted(current_attempt()))
+  if plan is some(it) { motion.roll_back(it) }
 }
 
 pub fn ask_for_hint() {
   hint = @game.hint() else return
+  motion.end_roll()
   @remark = :hinted(hint)
   @is_hinted = true
   save(:played_on)

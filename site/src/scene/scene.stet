@@ -1,4 +1,5 @@
 // The town in cross section. It's in three layers, so that the rooms can be placed by the window.
+import ../motion
 import ../play
 import ./handle { Handle }
 import ./landscape { Rock, Sky }
@@ -32,8 +33,9 @@ pub view Scene() {
     for index, stone in board.stones key index { <Socket stone={stone}/> }
     <g><Mouths tunnels={@plan.tunnels} board={board}/></g>
     <g>
-      for index, stone in board.stones key index {
-        <Millstone index={index} stone={stone} angle={play.angle_of(index)}/>
+      for index, stone in (motion.rolling?.board else board).stones key index {
+        angle = motion.rolling?.angle_of(index) else play.angle_of(index)
+        <Millstone index={index} stone={stone} angle={angle}/>
       }
     </g>
     <g><Ropes board={@start}/></g>
