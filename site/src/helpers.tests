@@ -1,5 +1,5 @@
 // Ways to play the page, and to read the drawing back.
-import test_tabs { BrowserTab, css, open_tab }
+import test_tabs { BoundingBox, BrowserTab, css, open_tab }
 import ./rules/atlas
 import ./rules/board { Turn }
 import ./rules/sides { Side }
@@ -85,3 +85,8 @@ pub fn drag_round(tab: BrowserTab, stone: Str, degrees: F64) {
 pub fn message(tab: BrowserTab) -> Text { tab.texts(css(".message")).join("") }
 
 pub fn lamps(tab: BrowserTab) -> Text? { tab.attribute(css(".panel .lamps"), "aria-label") }
+
+pub fn is_inside(box: BoundingBox, frame: BoundingBox) -> Bool {
+  is_across = frame.x <= box.x and box.x + box.width <= frame.x + frame.width
+  is_across and frame.y <= box.y and box.y + box.height <= frame.y + frame.height
+}

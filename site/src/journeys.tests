@@ -1,7 +1,9 @@
 // Whole games, judged only by what the page draws and says.
 import random
 import test_tabs { BoundingBox, BrowserTab, css, open_blank_tab, open_tab, wait }
-import ./helpers { angles, lamps, make_turns, message, open_muted, position, scoops, tally }
+import ./helpers {
+  is_inside, angles, lamps, make_turns, message, open_muted, position, scoops, tally,
+}
 import ./rules/atlas { river }
 import ./rules/sides { Side }
 import ./words { letter }
@@ -172,11 +174,6 @@ test "a small phone on its side doesn't cut off the town's name" {
   tab.resize(568, 260)
   tab.visit("/")
   expect tab.bounding_box(css("h2")).y >= 0.0
-}
-
-fn is_inside(box: BoundingBox, frame: BoundingBox) -> Bool {
-  is_across = frame.x <= box.x and box.x + box.width <= frame.x + frame.width
-  is_across and frame.y <= box.y and box.y + box.height <= frame.y + frame.height
 }
 
 // The smallest of these are laptops at 300% and 400% zoom. The page may scroll there.

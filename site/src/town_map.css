@@ -1,5 +1,9 @@
-.town-map { width: min(56rem, 100vw - 1.5rem); max-width: none }
+.town-map { display: flex; flex-direction: column; width: min(56rem, 100vw - 1.5rem); max-width: none; padding: 0 }
+header { flex: none; margin: 0; padding: 1.5rem 1.5rem 0.5rem }
 .total { margin: 0; color: #ffd27d }
+
+/* Only the towns scroll, so the header can't cover one. The scroll padding is for the focus ring. */
+.levels { overflow-y: auto; padding: 0 1.5rem 1.5rem; scroll-padding-block: 0.35rem }
 .towns { display: grid; grid-template-columns: repeat(6, 1fr); gap: 0.5rem }
 
 .town {
@@ -29,4 +33,14 @@
 
 @media (max-width: 46rem) {
   .towns { grid-template-columns: repeat(3, 1fr) }
+}
+
+@media (max-height: 21rem) {
+  header { padding-block: 0.35rem }
+}
+
+/* Here a town's button fits under the header only without its picture. */
+@media (max-height: 14rem) {
+  .town-map { max-height: 100dvh }
+  .miniature { display: none }
 }

@@ -26,24 +26,26 @@ pub view TownMap(on.close) {
       <p class="total">"{progress.all_lamps().with_noun("lamp", "lamps")} lit"</p>
       <button class="icon" aria-label="Close" on.click={on.close()}><Icon name={icons.x}/></button>
     </header>
-    for depth, title in depths key depth {
-      <h3>{title}</h3>
+    <div class="levels">
+      for depth, title in depths key depth {
+        <h3>{title}</h3>
+        <div class="towns">
+          for town in depth * towns_per_depth + 1..=(depth + 1) * towns_per_depth {
+            <TownButton town={town} on.click={choose(town)}/>
+          }
+        </div>
+      }
+      <h3>"Under the river"</h3>
       <div class="towns">
-        for town in depth * towns_per_depth + 1..=(depth + 1) * towns_per_depth {
+        for town in atlas.river(1)..=atlas.river(named_river.size) {
           <TownButton town={town} on.click={choose(town)}/>
         }
       </div>
-    }
-    <h3>"Under the river"</h3>
-    <div class="towns">
-      for town in atlas.river(1)..=atlas.river(named_river.size) {
-        <TownButton town={town} on.click={choose(town)}/>
-      }
+      <h3>"Downstream"</h3>
+      <DugTowns first={atlas.river(1)} on.choose={choose(value)}>"Dig a river town"</DugTowns>
+      <h3>"Off the map"</h3>
+      <DugTowns first={1} on.choose={choose(value)}>"Dig a new town"</DugTowns>
     </div>
-    <h3>"Downstream"</h3>
-    <DugTowns first={atlas.river(1)} on.choose={choose(value)}>"Dig a river town"</DugTowns>
-    <h3>"Off the map"</h3>
-    <DugTowns first={1} on.choose={choose(value)}>"Dig a new town"</DugTowns>
   </dialog.Dialog>
 }
 

@@ -1,5 +1,5 @@
-import test_tabs { css, open_tab }
-import ./helpers { make_turns, open_muted, position, tally }
+import test_tabs { BrowserTab, css, open_blank_tab, open_tab, wait }
+import ./helpers { is_inside, make_turns, open_muted, position, tally }
 
 with test_tabs
 
@@ -93,4 +93,37 @@ test "river towns and plain ones are dug and listed apart, and are the same for 
   tab.click("Towns")
   expect tab.texts(css(".towns:nth-of-type(5) small")) == ["R7", "R8"]
   expect tab.texts(css(".towns:nth-of-type(6) small")) == ["19"]
+}
+
+fn expect_map_in_view(tab: BrowserTab, height: Int) {
+  (map, header) = (tab.bounding_box(css("dialog")), tab.bounding_box(css("dialog header")))
+  expect map.y >= 0.0 and map.y + map.height <= F64(height) and is_inside(header, map)
+  for part in [css("dialog h2"), css(".total"), "Close"] {
+    expect is_inside(tab.bounding_box(part), header)
+  }
+
+  (levels, town) = (tab.bounding_box(css(".levels")), tab.bounding_box(css(".town:focus")))
+  expect is_inside(levels, map) and not levels.overlaps(header) and is_inside(town, levels)
+}
+
+test "the map's title, total and Close stay in view, and so does the town that has the focus" {
+  set_time_limit(3m)
+  (town, width, height) =
+    each(("R6", 360, 640), ("19", 1280, 800), ("R6", 568, 260), ("R6", 320, 230), ("R6", 320, 162))
+  tab = open_blank_tab()
+  tab.resize(width, height)
+  tab.visit("/?town={town}")
+  tab.click("Towns")
+  wait(1s)
+  expect tab.texts(css(".town:focus small")) == [town]
+  expect_map_in_view(tab, height)
+  for (key, last) in [("shift+tab", "Doorstep"), ("tab", "Dig a new town")] {
+    while tab.texts(css(".town:focus strong")) != [last] {
+      tab.press(key)
+      expect_map_in_view(tab, height)
+    }
+  }
+
+  tab.click("Close")
+  expect tab.count(css("dialog")) == 0
 }
