@@ -37,10 +37,13 @@ pub fn stop() {
   @is_held = false
 }
 
-pub fn roll_back(plan: Roll) {
+pub fn roll_back(plan: Roll, pressed: MonotonicTime) {
   if is_reduced() { return }
-  draw_roll(plan)
-  limit_roll(Duration.from_ms(plan.milliseconds()))
+
+  // A game of many thousands of turns is slow to put aside, and its roll still has to end on time.
+  began = min(Clock.monotonic(), pressed + 200ms)
+  draw_roll(plan, began)
+  limit_roll(began + Duration.from_ms(plan.milliseconds()))
 }
 
 pub fn end_roll() {
@@ -51,10 +54,9 @@ pub fn end_roll() {
 
 fn is_reduced() -> Bool { Window.matches_media("(prefers-reduced-motion: reduce)") }
 
-action draw_roll(plan: Roll) {
+action draw_roll(plan: Roll, began: MonotonicTime) {
   restart if running
 
-  began = Clock.monotonic()
   @rolling = plan.at(0)
   while @rolling is not none {
     _ = await Window.next_frame()
@@ -63,10 +65,10 @@ action draw_roll(plan: Roll) {
 }
 
 // The roll ends on time even if the frames are few, or the tab is hidden and has none.
-action limit_roll(time: Duration) {
+action limit_roll(end: MonotonicTime) {
   restart if running
 
-  await sleep(time)
+  await sleep(max(end - Clock.monotonic(), 0s))
   end_roll()
 }
 

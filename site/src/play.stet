@@ -214,9 +214,10 @@ pub fn cancel_drag(stone: Int) {
 }
 
 pub fn restart() {
+  pressed = Clock.monotonic()
   plan = Roll.back(@game, motion.moving)
   resume(@game.town, Attempt {}, :restarted(current_attempt()))
-  if plan is some(it) { motion.roll_back(it) }
+  if plan is some(it) { motion.roll_back(it, pressed) }
 }
 
 pub fn ask_for_hint() {
