@@ -214,6 +214,10 @@ pub fn cancel_drag(stone: Int) {
 }
 
 pub fn restart() {
+  claim never uses sound.grind
+  claim never uses sound.knock
+  claim never uses sound.chime
+
   pressed = Clock.monotonic()
   plan = Roll.back(@game, motion.moving)
   resume(@game.town, Attempt {}, :restarted(current_attempt()))

@@ -269,6 +269,7 @@ pub fn Board.open_tunnel_count(self) -> Int {
 // A stone can always be turned straight back.
 pub proof fn turns_back(board: Board, turn: Turn) {
   claim board.after(turn).after(turn.reversed()) == board
+  claim board.after(turn).is_free(turn.stone) == board.is_free(turn.stone)
 
   if not board.is_free(turn.stone) { return }
   spec turned = board.after(turn)

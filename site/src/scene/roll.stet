@@ -2,6 +2,7 @@
 // through each other, so a roll is a series of swings, each on the board that it comes to rest on.
 import ../rules/board { Board }
 import ../rules/game { Game }
+import ../rules/solver { played }
 import ../rules/way_back { way_back }
 import ./shapes { notch_degrees }
 import ./swing { Swing }
@@ -17,11 +18,23 @@ pub data Pose { board: Board, swing: Swing }
 // Each leg is the pose in which one stone or pair sets off for its notch.
 pub type Roll { pub readonly legs: List<Pose> }
   claim not @legs.is_empty()
+  // No stone rolls unless it has room, and none gets to another notch but in a leg of its own.
+  claim every leg in @legs { leg.board.is_free(leg.swing.stone) }
+  claim every i in 1..@legs.size { @legs[i].follows(@legs[i - 1].board) }
+
+// Whether every stone stands as it did on the earlier board, apart from those that swing.
+spec fn Pose.follows(self, earlier: Board) -> Bool {
+  @board.stones.size == earlier.stones.size and every i, stone in earlier.stones {
+    @board.turns_with(@swing.stone, i) or @board.stones[i] == stone
+  }
+}
 
 // The roll from the game's position, in which a stone may be drawn off its notch.
 pub fn Roll.back(game: Game, moving: Swing?) -> Roll? {
   claim (result is none) == (game.board == game.town.start)
-  claim if result is some(roll) { roll.legs.last()?.board == game.town.start }
+  claim if result is some(roll) {
+    roll.legs[0].follows(game.board) and roll.legs.last()?.board == game.town.start
+  }
 
   route = way_back(game)
   if route.is_empty() { return none }
@@ -32,7 +45,14 @@ pub fn Roll.back(game: Game, moving: Swing?) -> Roll? {
     legs.push(Pose { board, swing: it })
   }
 
-  for turn in route {
+  for at, turn in route {
+    invariant board == played(game.board, route[..at])
+    invariant if legs.last() is some(last) { last.board == board } else { at == 0 }
+    invariant every leg in legs { leg.board.is_free(leg.swing.stone) }
+    invariant every i, leg in legs {
+      leg.follows(if i == 0 { game.board } else { legs[i - 1].board })
+    }
+
     var angle = -turn.way.sign * notch_degrees
 
     // A stone that has further to go doesn't stop on the way.
@@ -58,6 +78,11 @@ pub fn Roll.milliseconds(self) -> Int {
 pub fn Roll.at(self, elapsed: Int) -> Pose? {
   require elapsed >= 0
   claim (result is none) == (elapsed >= @milliseconds())
+  claim if result is some(pose) {
+    any leg in @legs {
+      leg.board == pose.board and leg.swing.stone == pose.swing.stone
+    }
+  }
 
   time = @milliseconds()
   if elapsed >= time { return none }
