@@ -77,6 +77,7 @@ pub fn Game.hint(self) -> Hint? {
 
   proof stays_sealable(@town.start, @turns, @town.solution)
   route = try shortest_route(@board)
+  prove seals(@board, route[..0]) == @board.is_sealed()
   proof if route.size > 0 { plays_from_front(@board, route[0], route[1..]) }
   Hint { turn: try route.first(), turns_left: route.size }
 }
