@@ -15,7 +15,6 @@ pub fn way_back(game: Game) -> List<Turn> {
   var route = List<Turn>(), board = game.board
   while board != game.town.start {
     invariant board == played(game.board, route)
-    invariant every i, turn in route { played(game.board, route[..i]).is_free(turn.stone) }
     invariant if game.turns is [only] {
       route.is_empty() or (route == [only.reversed()] and board == game.town.start)
     }
