@@ -44,9 +44,10 @@ Without `--scripts`, the tests that look at screenshots are left out.
 - Recording a Restart puts aside any game of at least one turn. Whatever is recorded later, that game stays in its own town with every turn, until it's brought back, an attempt there earns a lamp, or Restart puts aside another. It counts as hinted exactly if it was, or if a hinted attempt has been recorded in its town since.
 - Progress that names only towns that exist is never taken for damaged once it's written. In a save's list of games, of put-aside games or of lamps, a town that has a readable entry gets an entry of its own, whatever the others hold. Splitting a save into its entries, and keeping the last town, are only tested.
 - The angle that's worked out for drawing is zero for all but one stone and its partner, and at most two degrees for a blocked stone or pair. The partner's is just as large, and opposite if the rope is crossed.
+- A roll is planned for Restart exactly when the stones don't stand as they began. The plan lasts from 0.25 to 1.2 seconds, and leads from the game's position to the start. Each of its steps moves just one stone or pair, which has room to turn. The way back from a game of one turn is that turn reversed. The angles along the way, and that the page keeps to the plan and its time, are only tested.
 - A link that's accepted, and Next, always name a town that exists. Which town is only tested.
 
-The compiler also checks that nothing writes to the browser's storage but `play.save` and the sound's switch.
+The compiler also checks that nothing writes to the browser's storage but `play.save` and the sound's switch, and that Restart and its roll play none of the three sounds.
 
 **Where the proofs stop**
 
@@ -63,17 +64,20 @@ A town that's dug goes through the proved solver before it's shown. That the dig
 - That a save with any one entry damaged opens as it would without that entry, warns the player and keeps the text. Tests try seven kinds of damage in each kind of entry.
 - That a good link makes its town the last one played, that a bad one is reported and corrected, and that neither hides a damaged save.
 - That a mark belongs to the position on the screen, and that a hint which shows has been counted. That's a `tested claim` in play.stet, which is tried after every event in the page's tests.
+- That the stones roll back without a leap, and are at rest at their start within a second and a half, even in a hidden tab or at one frame a second. That whatever the player does next ends the roll, and that it never runs under a mark or in an attempt that has begun, which is a second `tested claim`.
 - That the outlines which are drawn keep clear of each other, even when a blocked stone rattles.
 - That the markup says what the rules do: the scoops, the marks, the open tunnels, the counts and the lamps. Tests play the first twenty towns and the first eight river towns by following the hints, and play nine at random while reading the markup back.
 - That the player sees it. Tests read the pixels of screenshots, in a few towns. Each stone is painted in its own space, at rest and while it's dragged. Rock hides a sealed tunnel and wind fills an open one. The rooms light up when the town is sealed, and the panel shows its lamps. Just the blockers turn red, just the hinted stone or pair turns green, and each arrow points the right way. The two kinds of rope differ in shape at 360 by 640.
 - That a rope's path keeps off its stones' letters and tunnels, and that a click on it goes to the stone.
 - That the named towns, town 19 and R7 haven't changed.
 - Taps that slip, drags, interrupted drags, two fingers at once, and the keys. The keys are left to the browser while Alt, Ctrl or Meta is held. A held shortcut acts once, and no Enter or Space straight after the Next button changes the next town.
-- That everything is in view in five common shapes of window. In 25 smaller ones, where the page may scroll, no stone or button is cut off or covered. The title is never behind the panel, and is hidden only in a low window. In five sizes of window, the warnings of full storage and of a damaged save cover no stone or button. Town 17's letters are at least 11 pixels at 320 by 568. The rooms are centered in the window, except in a low one, where the panel would hide them.
+- That everything is in view in five common shapes of window. In 25 smaller ones, where the page may scroll, no stone or button is cut off or covered. The title is never behind the panel, and is hidden only in a low window. In five sizes of window, the warnings of full storage and of a damaged save cover no stone or button. Town 17's letters are at least 11 pixels at 320 by 568. The rooms are centered in the window, except in a low one, where the panel would hide them. In five sizes of window, the map's heading and the town that has the focus stay in view as Tab goes through the towns.
 
 **Not checked**
 
 No test times the digger. By hand, the river towns that use all of its tries took about 0.7 seconds more to open than town 1 did, in Chromium on a server, and most take under 0.2. No phone has been tried.
+
+The tests' clock stands still while the page works. By hand, in Chromium on a server, the stones were at rest 1.2 seconds after Restart in a game of 50 turns, and 1.4 seconds after it in one of 98,000.
 
 The tests' browser doesn't play CSS animations, so nothing checks how long a fade takes, or which way the wind's dashes and the hint's arrow travel. No test wakes an old page by the browser's Back button. Nothing checks how the sounds sound, and nobody has tried the page with a screen reader.
 
@@ -81,9 +85,9 @@ The tests' browser doesn't play CSS animations, so nothing checks how long a fad
 
 | In site/src | What it has |
 |-|-|
-| rules/ | The board, the solver, a game, the towns, the two diggers and the saves. It has no vars or views |
-| play.stet, motion.stet | The game on the screen, and the one stone or pair that's moving |
-| scene/ | The drawing and its geometry, and the handles that turn the stones |
+| rules/ | The board, the solver, a game and its way back, the towns, the two diggers and the saves. It has no vars or views |
+| play.stet, motion.stet | The game on the screen, the one stone or pair that's moving, and the clock of Restart's roll |
+| scene/ | The drawing and its geometry, the plan of a roll, and the handles that turn the stones |
 | app.stet, panel.stet, town_map.stet, help.stet, warnings.stet | The page around the drawing |
 | helpers.tests, pictures.tests | Ways for tests to play the page and look at it. site/host/read_screenshot.py decodes their screenshots, which stay in tmp/screenshots |
 
