@@ -128,7 +128,7 @@ pub fn Board.rope_of(self, stone: Int) -> Rope? {
 }
 
 // Whether the other is this stone or its partner.
-pub fn Board.turns_with(self, stone: Int, other: Int) -> Bool {
+pub spec fn Board.turns_with(self, stone: Int, other: Int) -> Bool {
   other == stone or @rope_of(stone)?.partner == other
 }
 

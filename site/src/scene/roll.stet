@@ -56,7 +56,8 @@ pub fn Roll.back(game: Game, moving: Swing?) -> Roll? {
     var angle = -turn.way.sign * notch_degrees
 
     // A stone that has further to go doesn't stop on the way.
-    if legs.last() is some(last) and board.turns_with(last.swing.stone, turn.stone) {
+    partner = board.rope_of(turn.stone)?.partner else turn.stone
+    if legs.last() is some(last) and [turn.stone, partner].has(last.swing.stone) {
       angle += last.angle_of(turn.stone)
       _ = legs.pop()
     }
