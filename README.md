@@ -36,22 +36,22 @@ Without `--scripts`, the tests that look at screenshots are left out.
 - No two stones share a cell, or face each other with solid rock on both sides. Each stone that turns has room for its whole circle, clear of its partner's too.
 - A refused turn changes nothing, and names exactly the stones that block the stone or its partner, each once.
 - A town counts as sealed exactly when no scoop faces a tunnel. That's also exactly when the count of open tunnels is zero. A town's layout has the board's tunnels and no others, and one counts as windy exactly when a scoop faces it.
-- Every town that can be played can be sealed from its start, in its "Fewest" turns and no fewer, and not without turning each of its pairs. The build solves each of the 24 named towns.
+- Every town that can be played can be sealed from its start, in its "Fewest" turns and no fewer, and not without turning each of its pairs. The build solves each of the 24 named towns, and a dug town is checked as it opens.
 - There are no dead ends. Until the town is sealed there's a hint, it's never a turn that would be refused, and it begins a shortest route from the current position. The number of turns that it gives is that route's length.
 - Undo takes back exactly the last turn.
 - A town that isn't sealed earns no lamp. A sealed one earns one if a hint is recorded, and otherwise three for a shortest route and two for any other. Recording an attempt never takes lamps away, and leaves the other towns' lamps and positions alone.
 - A game of any length that's recorded and replayed in the same town comes back as it was left, with its turns to undo and whether a hint was taken. Writing the progress as JSON and reading it back loses nothing. If a save has turns that the rules refuse, just those are left out, and replaying it never panics.
-- Recording a Restart puts aside any game of at least one turn. Whatever is recorded later, that game stays in its own town with every turn, until it's brought back, an attempt there earns a lamp, or Restart puts aside another. It counts as hinted exactly if it was, or if a hinted attempt has been recorded in its town since.
-- Progress that names only towns that exist is never taken for damaged once it's written. In a save's list of games, of put-aside games or of lamps, a town that has a readable entry gets an entry of its own, whatever the others hold. Splitting a save into its entries, and keeping the last town, are only tested.
-- The angle that's worked out for drawing is zero for all but one stone and its partner, and at most two degrees for a blocked stone or pair. The partner's is just as large, and opposite if the rope is crossed.
-- A roll is planned for Restart exactly when the stones don't stand as they began. The plan lasts from 0.25 to 1.2 seconds, and leads from the game's position to the start. Each of its steps moves just one stone or pair, which has room to turn. The way back from a game of one turn is that turn reversed. The angles along the way, and that the page keeps to the plan and its time, are only tested.
+- Restart puts aside any game of at least one turn. That game stays in its own town, with every turn, until it's brought back, the town is sealed, or Restart puts aside another. It counts as hinted exactly if it had a hint, or one has been taken in its town since.
+- A good save, which names only towns that exist, is never taken for damaged. That a damaged save is noticed and its good entries are kept is only tested, but for one step: a list of entries is read without skipping any town that has a good one.
+- Only one stone or pair is off its notch at a time, and a blocked one by two degrees at most. A stone's partner is off by just as much, and the opposite way if the rope is crossed.
+- Restart plans a roll exactly when the stones don't stand as they began. The plan lasts from 0.25 to 1.2 seconds, moves one stone or pair at a time, each with room to turn, and ends at the start. Which way and how far each stone rolls is only tested, even after a game of one turn.
 - A link that's accepted, and Next, always name a town that exists. Which town is only tested.
 
 The compiler also checks that nothing writes to the browser's storage but `play.save` and the sound's switch, and that Restart and its roll play none of the three sounds.
 
 **Where the proofs stop**
 
-They're about calls that return, and about values. None says that the page calls the rules at the right time with the right values, or what it then draws.
+They're about the answers that the rules give, if they give one. None says that the page asks the rules at the right time and about the right game, that it draws their answers or keeps to a roll's time, or that a save reaches the browser's storage. REVIEWS.md has a case in which saves don't, after storage has been full.
 
 **Checked on every call**
 
@@ -64,7 +64,7 @@ A town that's dug goes through the proved solver before it's shown. That the dig
 - That a save with any one entry damaged opens as it would without that entry, warns the player and keeps the text. Tests try seven kinds of damage in each kind of entry.
 - That a good link makes its town the last one played, that a bad one is reported and corrected, and that neither hides a damaged save.
 - That a mark belongs to the position on the screen, and that a hint which shows has been counted. That's a `tested claim` in play.stet, which is tried after every event in the page's tests.
-- That the stones roll back without a leap, and are at rest at their start within a second and a half, even in a hidden tab or at one frame a second. That whatever the player does next ends the roll, and that it never runs under a mark or in an attempt that has begun, which is a second `tested claim`.
+- That the planned roll has no leap in it, though after a long game each swing gets only a frame or two. That the stones are at rest at their start within a second and a half, even in a hidden tab or at one frame a second. That whatever the player does next ends the roll, and that it never runs under a mark or in an attempt that has begun, which is a second `tested claim`.
 - That the outlines which are drawn keep clear of each other, even when a blocked stone rattles.
 - That the markup says what the rules do: the scoops, the marks, the open tunnels, the counts and the lamps. Tests play the first twenty towns and the first eight river towns by following the hints, and play nine at random while reading the markup back.
 - That the player sees it. Tests read the pixels of screenshots, in a few towns. Each stone is painted in its own space, at rest and while it's dragged. Rock hides a sealed tunnel and wind fills an open one. The rooms light up when the town is sealed, and the panel shows its lamps. Just the blockers turn red, just the hinted stone or pair turns green, and each arrow points the right way. The two kinds of rope differ in shape at 360 by 640.
