@@ -49,3 +49,62 @@ All of it was on the built page in Chromium, by real mouse, touch and key events
 - Towns 19 to 2018, in a test. Each can be sealed, and takes at least 12 turns.
 
 Not tried: other browsers, a real phone, a screen reader, and how the sounds sound.
+
+## 2027-01-09, a second review, of b2c7620
+
+No code has changed since the review above, so its two bugs still stand. These are new.
+
+### Bugs
+
+**3. A tab that's opening a dug town erases what another tab saves meanwhile, lamps included.**
+
+1. With nothing saved, open `?town=1`, and play B>.
+2. Open `?town=r57` in a second window. It takes about 0.7 seconds to appear.
+3. Before it does, play A> in the first window. That says "Sealed in 2 turns", with three lamps.
+4. Wait a second, and reload the first window.
+
+Right: town 1 is sealed, and the map says "3 lamps lit". Nobody played in the second window, and README.md says that the browser keeps your lamps and your position in each town.
+
+Seen: as R57 appears, town 1 unseals itself and goes back to Turns 1, with no warning. After the reload the map says "0 lamps lit". That was so in five tries of five, with A> played 0.4 seconds after step 2. Choosing R57 on the second window's map does the same. Links to towns 19 and 142 did it too, within their first 0.1 to 0.2 seconds, and links to town 3 never did.
+
+A slower device loses more. With the second window's processor slowed six times, a whole game of town 2, A< B> B> C>, went back to Turns 0 and lost its three lamps.
+
+**4. A second click on Next, while the page is still digging, takes a hint in the next town.**
+
+1. Open `?town=r56`, and seal it. Following the hints will do.
+2. Click Next. Nothing changes on the screen for over half a second, and the button still says Next.
+3. Half a second after the first click, click it again, as a click of its own and not a double click.
+4. Seal R57 in its fewest turns, 23.
+
+Right: R57 opens with no hint, and earns three lamps, as it does without step 3. Both clicks were on a button that said Next, and Hint hadn't been drawn yet.
+
+Seen: R57 opens with a hint showing, counted and saved. It ends with "Sealed in 23 turns. Do it without a hint to earn a second lamp", and one lamp. A Restart before playing clears the hint, if the player knows to do that. By touch, with the processor slowed six times, Next stays on the screen for about four seconds, and a second tap at 0.6 or 1.5 seconds takes the hint. A quick double tap does no harm.
+
+**5. A save with a damaged field name loses its lamps or games with no warning.**
+
+Open the page with this under `progress`. It's a good save but for one letter of "lamps".
+
+    {"town":2,"attempts":[],"lampr":[[1,3],[2,3]]}
+
+Right: the page says that saved progress couldn't be read, and after the next turn the text is under `progress.unread`. README.md promises both for a damaged save.
+
+Seen: "0 lamps lit" in place of 6, and no message. After A>, the save has `"lamps":[]`, and there's no `progress.unread`, though the old text is under `progress.replaced`. A wrong letter in "attempts" loses every town's game as quietly, and one in "turns" loses that town's. The page never wrote such a save itself, so this is the least likely of the three.
+
+### For the owner to decide
+
+- **On a phone, a short drag can turn a stone the other way.** Under 15 pixels it's a tap, and a tap goes by the side of the stone. At 360 by 640 in town 18, touch L at its upper left, halfway out from the hub, and drag it 45 degrees clockwise. It turns counterclockwise, and that counts. At 320 by 568 in town 17, so does a drag of 60 degrees on B. Quarter circles always went the right way, and so did every drag at 1280 by 800.
+- **A saved turn that the rules refuse is dropped without a word.** README.md says that it's left out, but it can take the rest of the game with it. Save A< B> B> in town 2, and change the first turn's stone to 9. The town opens at Turns 0 with no warning, and the next turn replaces the text, keeping no copy.
+- **The panel offers a lamp that's lit already.** Earn three lamps in town 1, Restart, and seal it with a hint. Under three lit lamps it says "Do it without a hint to earn a second lamp."
+
+### What was tried
+
+All of it was on the built page in Chromium, by real mouse, touch and key events. Nothing else went wrong.
+
+- A turn in one window while another opens a town, by link and by the map, for five towns and three delays. Second clicks and taps on Next and on the map while a town is dug.
+- Each of a save's 280 characters changed in turn, by one bit.
+- Every shortcut while the map or How to play is open. Enter and Space again after Undo or Restart has become disabled. A tap outside a dialog, over a button of the panel, and a double click on Close.
+- 192 short drags in four sizes of window, taps after a pinch zoom, and the right and middle buttons.
+- Pictures of towns 1 to 42 and R1 to R18, each with a hint, for tunnels, ropes and marks. High contrast, light and dark. Browser text of 24 and 32 pixels, at which a small window has to scroll sideways.
+- Gaps that README.md names. The hint's arrows circle the way that they point, for a crossed pair too, and the wind blows toward the stones. Sound at 8, 192 and 384 kHz raises no error. R1's accessibility tree has the right names and descriptions.
+
+Not tried: other browsers, a real phone, a screen reader, and how the sounds sound.
