@@ -86,6 +86,18 @@ pub fn message(tab: BrowserTab) -> Text { tab.texts(css(".message")).join("") }
 
 pub fn lamps(tab: BrowserTab) -> Text? { tab.attribute(css(".panel .lamps"), "aria-label") }
 
+// What the map says of all the lamps.
+pub fn total(tab: BrowserTab) -> Text {
+  tab.click("Towns")
+  said = tab.texts(css(".total")).join("")
+  tab.click("Close")
+  said
+}
+
+pub fn warns_of_failure(tab: BrowserTab) -> Bool {
+  tab.is_visible("Your changes couldn't be saved on this device.")
+}
+
 pub fn is_inside(box: BoundingBox, frame: BoundingBox) -> Bool {
   is_across = frame.x <= box.x and box.x + box.width <= frame.x + frame.width
   is_across and frame.y <= box.y and box.y + box.height <= frame.y + frame.height

@@ -1,0 +1,59 @@
+// What becomes of a save that there was no room for.
+import test_tabs { open_tab }
+import ./helpers { choose_town, lamps, make_turns, open_muted, tally, total, warns_of_failure }
+
+with test_tabs
+
+test "a tab goes on saving after one failure, though another tab has saved meanwhile" {
+  tab = open_muted(1)
+  tab.set_storage_full(true)
+  make_turns(tab, "B>")
+  expect warns_of_failure(tab)
+  tab.set_storage_full(false)
+  open_tab("/?town=3").close()
+  tab.click("Dismiss")
+  make_turns(tab, "A>")
+  tab.click("Next")
+  make_turns(tab, "A< B> B> C>")
+  tab.reload()
+  expect tally(tab) == ["0 of 3", "4", "4"] and total(tab) == "6 lamps lit"
+  choose_town(tab, "Doorstep")
+  expect tally(tab) == ["0 of 1", "2", "2"]
+}
+
+test "each failure warns, and the next save keeps both tabs' games" {
+  tab = open_muted(1)
+  tab.set_storage_full(true)
+  make_turns(tab, "B>")
+  tab.click("Dismiss")
+  expect not warns_of_failure(tab)
+  make_turns(tab, "A>")
+  expect warns_of_failure(tab)
+  tab.set_storage_full(false)
+  make_turns(open_tab("/?town=2"), "A< B> B> C>")
+  tab.click("Next")
+  expect tally(tab) == ["0 of 3", "4", "4"] and lamps(tab) == "3 of 3 lamps"
+  expect not warns_of_failure(tab)
+  tab.reload()
+  choose_town(tab, "Doorstep")
+  expect tally(tab) == ["0 of 1", "2", "2"] and total(tab) == "6 lamps lit"
+}
+
+test "the sound's switch is a save like any other" {
+  tab = open_muted(1)
+  tab.set_storage_full(true)
+  make_turns(tab, "B> A>")
+  for _ in 0..3 {
+    tab.click("Dismiss")
+    tab.click("Sound")
+    expect warns_of_failure(tab)
+  }
+
+  tab.set_storage_full(false)
+  is_switched_back = each(true, false)
+  tab.click(if is_switched_back { "Sound" } else { "Next" })
+  expect not warns_of_failure(tab)
+  tab.reload()
+  expect tab.attribute("Sound", "aria-pressed") == "{not is_switched_back}"
+  expect total(tab) == "3 lamps lit"
+}
