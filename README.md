@@ -25,6 +25,7 @@ Without `--scripts`, the tests that look at screenshots are left out.
 - The roll is only for show. It's silent and counts for nothing, and the panel, the wind, the lamps and the save are the new attempt's at once. A turn, a drag, a hint, Undo, the R key or choosing a town ends it, and acts on the starting position. The Restart button is disabled by then, as there's nothing to restart. The stones jump instead for someone who has asked for reduced motion, in another tab, and when Undo brings the old game back.
 - The map's title, lamp total and Close stay in view while its towns scroll, and never cover the town that has the focus.
 - Any town can be played at any time. The browser keeps your lamps and your position in each. Two tabs in the same town show the same game, and the best lamps are kept. An address such as `?town=23`, `?town=r7` or `?town=R7` is the same town for everyone.
+- Each save that fails brings up a warning, even after Dismiss. The tab keeps what it couldn't save for as long as it's open, and its next save that has room adds all of that to what other tabs have saved meanwhile. The sound's switch is a save like any other. Until then the tab shows its own game in each town that it has played in, and follows the other tabs in the rest. If two tabs played in the same town, the later save's game stands, with the best lamps. A mere visit replaces no game.
 - Opening a link visits its town, which becomes the last one played, even before a turn. A link to a town that doesn't exist shows the last one played, corrects the address, and says that there's no such town.
 - If a save is damaged, only the entry that can't be read is left out: one town's game, its put-aside game or its lamps, or which town was last. An entry for a town that doesn't exist counts as damaged. A save that can't be split into entries starts afresh, though a page that's already open keeps what it had read. The page says that saved progress couldn't be read until it has written a good save, and the browser then keeps the damaged text under `progress.unread`. A link writes one as it opens, so there the warning stays until the next good save, or a reload.
 
@@ -40,6 +41,7 @@ Without `--scripts`, the tests that look at screenshots are left out.
 - There are no dead ends. Until the town is sealed there's a hint, it's never a turn that would be refused, and it begins a shortest route from the current position. The number of turns that it gives is that route's length.
 - Undo takes back exactly the last turn.
 - A town that isn't sealed earns no lamp. A sealed one earns one if a hint is recorded, and otherwise three for a shortest route and two for any other. Recording an attempt never takes lamps away, and leaves the other towns' lamps and positions alone.
+- When a tab's changes are made on top of a save, no town loses a lamp, and each has those that the changes earned. A town that they played in has the last game that was played there, and any other has its game and its put-aside game as they were.
 - A game of any length that's recorded and replayed in the same town comes back as it was left, with its turns to undo and whether a hint was taken. Writing the progress as JSON and reading it back loses nothing. If a save has turns that the rules refuse, just those are left out, and replaying it never panics.
 - Restart puts aside any game of at least one turn. That game stays in its own town, with every turn, until it's brought back, the town is sealed, or Restart puts aside another. It counts as hinted exactly if it had a hint, or one has been taken in its town since.
 - A good save, which names only towns that exist, is never taken for damaged. That a damaged save is noticed and its good entries are kept is only tested, but for one step: a list of entries is read without skipping any town that has a good one.
@@ -47,11 +49,11 @@ Without `--scripts`, the tests that look at screenshots are left out.
 - Restart plans a roll exactly when the stones don't stand as they began. The plan lasts from 0.25 to 1.2 seconds, moves one stone or pair at a time, each with room to turn, and ends at the start. Which way and how far each stone rolls is only tested, even after a game of one turn.
 - A link that's accepted, and Next, always name a town that exists. Which town is only tested.
 
-The compiler also checks that nothing writes to the browser's storage but `play.save` and the sound's switch, and that Restart and its roll play none of the three sounds.
+The compiler also checks that nothing writes to the browser's storage but `saving.write`, and that Restart and its roll play none of the three sounds.
 
 **Where the proofs stop**
 
-They're about the answers that the rules give, if they give one. None says that the page asks the rules at the right time and about the right game, that it draws their answers or keeps to a roll's time, or that a save reaches the browser's storage. REVIEWS.md has a case in which saves don't, after storage has been full.
+They're about the answers that the rules give, if they give one. None says that the page asks the rules at the right time and about the right game, that it draws their answers or keeps to a roll's time, or that a save reaches the browser's storage.
 
 **Checked on every call**
 
@@ -61,6 +63,7 @@ A town that's dug goes through the proved solver before it's shown. That the dig
 
 - That the search ends, and soon. No named town has more than 2,000 positions to search.
 - That the page saves each turn and hint, restores the right town, records each Restart, and has Undo bring the old game back. Tests compare a plain model with 1,200 random steps in two tabs, some of them in R1, and with 216 series of three steps after a Restart. They also try a game of 49 turns, an old save and full storage.
+- That each failed save warns, and that the next good one keeps what had failed. The model is compared with 1,000 more steps in two tabs, while storage fills and empties.
 - That a save with any one entry damaged opens as it would without that entry, warns the player and keeps the text. Tests try seven kinds of damage in each kind of entry.
 - That a good link makes its town the last one played, that a bad one is reported and corrected, and that neither hides a damaged save.
 - That a mark belongs to the position on the screen, and that a hint which shows has been counted. That's a `tested claim` in play.stet, which is tried after every event in the page's tests.
@@ -87,10 +90,11 @@ The tests' browser doesn't play CSS animations, so nothing checks how long a fad
 |-|-|
 | rules/ | The board, the solver, a game and its way back, the towns, the two diggers and the saves. It has no vars or views |
 | play.stet, motion.stet | The game on the screen, the one stone or pair that's moving, and the clock of Restart's roll |
+| saving.stet | All that's read from the browser's storage or written there, and the changes that are waiting for room |
 | scene/ | The drawing and its geometry, the plan of a roll, and the handles that turn the stones |
 | app.stet, panel.stet, town_map.stet, help.stet, warnings.stet | The page around the drawing |
 | helpers.tests, pictures.tests | Ways for tests to play the page and look at it. site/host/read_screenshot.py decodes their screenshots, which stay in tmp/screenshots |
 
 Saved turns and links know a town only by its number, so changing a named town, a digger or the survey spoils them. In a save, R7 is 1000000007. A build from before the river towns takes such entries for damage.
 
-The page uses Stet's look, icons, dialog, notices, shortcuts and tooltips. It leaves out toasts, which would lie over the buttons or the stones on a phone. It also leaves out extra/undo, which keeps copies of a value, because a game's list of turns is already its history, its score and its save.
+The page uses Stet's look, icons, dialog, notices, shortcuts and tooltips. It draws its own warning of a failed save, since Stet's notice doesn't come back after Dismiss. It leaves out toasts, which would lie over the buttons or the stones on a phone. It also leaves out extra/undo, which keeps copies of a value, because a game's list of turns is already its history, its score and its save.

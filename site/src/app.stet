@@ -5,13 +5,13 @@ import ./commands { Deed }
 import ./help { Help }
 import ./panel { Panel }
 import ./play
+import ./saving
 import ./scene/scene { Scene }
-import ./sound
 import ./town_map { TownMap }
 import ./warnings { Warnings }
 
-// No handler writes the saved progress but through `save`, which records one attempt.
-claim never uses Storage.set except [play.save, sound.toggle]
+// No handler saves but through `write`, which keeps what has failed and warns of it.
+claim never uses Storage.set except [saving.write]
 
 type Overlay = towns | help
 
@@ -24,7 +24,7 @@ fn run(deed: Deed) {
     :hint => play.ask_for_hint()
     :next => play.move_on()
     :towns => @overlay = :towns
-    :sound => sound.toggle()
+    :sound => saving.toggle_sound()
     :help => @overlay = :help
   }
 }
@@ -43,11 +43,11 @@ view Page() {
       <button
         class="icon"
         aria-label="Sound"
-        aria-pressed={sound.is_on}
+        aria-pressed={saving.is_sound_on}
         data-tip="Sound"
         on.click={run(:sound)}
       >
-        <Icon name={if sound.is_on { icons.volume_2 } else { icons.volume_x }}/>
+        <Icon name={if saving.is_sound_on { icons.volume_2 } else { icons.volume_x }}/>
       </button>
       <button class="icon" aria-label="How to play" data-tip="How to play" on.click={run(:help)}>
         <Icon name={icons.circle_question_mark}/>

@@ -57,3 +57,30 @@ test "the sound's switch is a save like any other" {
   expect tab.attribute("Sound", "aria-pressed") == "{not is_switched_back}"
   expect total(tab) == "3 lamps lit"
 }
+
+test "of two games in one town, the later save's stands, with the best lamps" {
+  (tab, other) = (open_muted(1), open_tab("/?town=1"))
+  tab.set_storage_full(true)
+  make_turns(tab, "B<")
+  tab.set_storage_full(false)
+  make_turns(other, "B> A>")
+  expect tally(tab)[1] == "1" and lamps(tab) == "3 of 3 lamps"
+  make_turns(tab, "B< B<")
+  expect tally(other)[1] == "3" and lamps(other) == "3 of 3 lamps"
+  other.click("Undo")
+  expect tally(tab)[1] == "2"
+}
+
+test "a visit that couldn't be saved doesn't replace a game that's been played there since" {
+  (tab, other) = (open_muted(1), open_tab("/?town=2"))
+  tab.set_storage_full(true)
+  make_turns(tab, "B>")
+  choose_town(tab, "Three Sisters")
+  tab.press("r")
+  tab.set_storage_full(false)
+  make_turns(other, "A< B>")
+  expect tally(tab)[1] == "2"
+  choose_town(tab, "Doorstep")
+  other.reload()
+  expect tally(tab)[1] == "1" and tally(other)[1] == "2"
+}

@@ -3,13 +3,14 @@ import icons { Icon }
 import ./lamps { LampRow }
 import ./play
 import ./rules/atlas
+import ./saving
 import ./words
 
 pub view Panel() {
   <section class="panel" aria-label="This town" tabindex="-1">
     <div class="title">
       <h2><small>"Town {atlas.label(play.town_id)}"</small>{play.place.name}</h2>
-      <LampRow lit={play.saved.lamps_in(play.town_id)}/>
+      <LampRow lit={saving.saved.lamps_in(play.town_id)}/>
     </div>
     <Tally/>
     <Message/>

@@ -4,10 +4,11 @@ import storage
 import ./motion
 import ./rules/atlas
 import ./rules/board { Turn }
+import ./rules/changes { Change, Play }
 import ./rules/game { Game, Hint }
-import ./rules/progress { Attempt, Origin, Progress }
-import ./rules/saves
+import ./rules/progress { Attempt, Origin }
 import ./rules/town { Town }
+import ./saving
 import ./scene/drag
 import ./scene/roll { Roll }
 import ./scene/shapes { notch_degrees }
@@ -21,40 +22,9 @@ pub type Remark =
   | brought_back
   | no_such_town
 
-pub type Loss = some_progress | all_progress
-
 const rattle_speed = 150.0
-const save_key = "progress"
 
-live slot =
-  storage.slot(save_key, Progress {}, from_text: saves.read_whole, on.outside_change: catch_up())
-
-// The slot reports only the saves that it can read.
-live other_tabs = storage.watch(save_key, on.outside_change: catch_up())
-
-// What was stored after this tab last saved, which needn't be searched for damage at every turn.
-var own_text: Text? = none
-
-// While the save is damaged, the slot has the last one that it could read, if any. The next save
-// replaces the damaged text, which the slot then keeps under "progress.unread".
-var damaged_text = read_damaged_text()
-
-// A link writes a good save before the player could read of the damage, so this outlasts that one.
-var loss_at_opening: Loss? = none
-
-pub live loss: Loss? = if @loss_at_opening is not none or not @slot.is_unreadable {
-  @loss_at_opening
-} else if @saved == Progress {} {
-  :all_progress
-} else {
-  :some_progress
-}
-
-pub live saved = if @damaged_text is some(text) {
-  saves.salvage(text, @slot.value)
-} else {
-  @slot.value
-}
+live other_tabs = storage.watch(saving.save_key, on.outside_change: catch_up())
 
 pub var town_id = first_town()
 pub var place = atlas.place(@town_id)
@@ -64,7 +34,7 @@ pub var remark: Remark? = none
 
 pub live is_sealed = @game.board.is_sealed()
 pub live lamps_earned = progress.lamps_for(@game, @is_hinted)
-pub live can_undo = not @game.turns.is_empty() or @saved.put_aside.has(@town_id)
+pub live can_undo = not @game.turns.is_empty() or saving.saved.put_aside.has(@town_id)
 pub live can_restart = not @game.turns.is_empty() or @is_hinted
 
 // A mark is never left over from another position, and a hint is never shown without counting.
@@ -80,17 +50,12 @@ tested claim if motion.rolling is not none {
   current_attempt() == Attempt {} and @remark is none and motion.moving is none
 }
 
-fn read_damaged_text() -> Text? {
-  // After a save that failed, the slot has the good entries already, and newer turns too.
-  if @slot.has_failed { return none }
-  text = try Storage.get(:local, save_key)
-  if text != @own_text and saves.read_whole(text) is none { text } else { none }
-}
-
-fn attempt_in(town: Int) -> Attempt { @saved.attempt_in(town) }
+fn attempt_in(town: Int) -> Attempt { saving.saved.attempt_in(town) }
 
 // A link to a town comes before the one that was played last.
-fn first_town() -> Int { atlas.linked(router.query("town") else "") else @saved.town }
+fn first_town() -> Int {
+  atlas.linked(router.query("town") else "") else saving.saved.town
+}
 
 task follow_link {
   asked = router.query("town") else return
@@ -98,9 +63,7 @@ task follow_link {
     @remark = :no_such_town
     show_address()
   } else {
-    found = @loss
-    save(:played_on)
-    @loss_at_opening = found
+    saving.save_at_opening(Change { town: @town_id, earned: @lamps_earned })
   }
 }
 
@@ -121,7 +84,7 @@ pub fn move_on() {
 
 // Every save writes the whole attempt, so a tab that fell behind would erase another tab's turns.
 fn catch_up() {
-  @damaged_text = read_damaged_text()
+  saving.read_again()
   attempt = attempt_in(@town_id)
   if attempt != current_attempt() { show(@game.town, attempt) }
 }
@@ -138,17 +101,11 @@ fn show(town: Town, attempt: Attempt) {
   motion.stop()
 }
 
+// If the game is as it was, saving it later mustn't replace one that another tab has played since.
 fn save(origin: Origin) {
-  (town, attempt, earned) = (@town_id, current_attempt(), @lamps_earned)
-  damaged = read_damaged_text()
-  @slot.change(it => {
-    if damaged is some(text) { it = saves.salvage(text, it) }
-    it.record(town, attempt, earned, origin)
-  })
-
-  @damaged_text = none
-  if not @slot.has_failed { @loss_at_opening = none }
-  @own_text = Storage.get(:local, save_key)
+  attempt = current_attempt()
+  play: Play? = if attempt == attempt_in(@town_id) { none } else { Play { attempt, origin } }
+  saving.save(Change { town: @town_id, earned: @lamps_earned, play })
 }
 
 fn current_attempt() -> Attempt { Attempt.of(@game, @is_hinted) }
@@ -170,7 +127,7 @@ pub fn turn(wanted: Turn) {
 pub fn undo() {
   if @game.undo() is some(back) {
     after_turn(back)
-  } else if @saved.put_aside.get(@town_id) is some(earlier) {
+  } else if saving.saved.put_aside.get(@town_id) is some(earlier) {
     resume(@game.town, earlier, :brought_back)
     @remark = :brought_back
   }

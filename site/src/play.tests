@@ -3,6 +3,7 @@ import test_tabs { css, open_blank_tab, open_tab }
 import ./helpers {
   choose_town, lamps, make_turns, message, open_muted, position, scoops, spelled, tally,
 }
+import ./rules/progress { Progress }
 
 with test_tabs
 

@@ -1,14 +1,9 @@
 // The sounds, which are all made on the spot.
 import browser
-import storage
-
-live choice = storage.slot("sound", true)
-pub live is_on = @choice.value
+import ./saving
 
 // A browser allows sound only after a click or a key press, so this is made for the first one.
 var audio: AudioContext? = none
-
-pub fn toggle() { @choice.set(not @is_on) }
 
 pub fn grind() {
   context = speaker() else return
@@ -33,7 +28,7 @@ pub fn chime() {
 }
 
 fn speaker() -> AudioContext? {
-  if not @is_on { return none }
+  if not saving.is_sound_on { return none }
   if @audio is none and window.supports("AudioContext") { @audio = AudioContext() }
   @audio
 }

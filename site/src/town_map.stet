@@ -6,6 +6,7 @@ import ./play
 import ./rules/atlas
 import ./rules/board { Board }
 import ./rules/places { named, named_river }
+import ./saving
 import ./scene/rope { Ropes }
 import ./scene/shapes
 
@@ -18,7 +19,7 @@ pub view TownMap(on.close) {
     on.close()
   }
 
-  progress = play.saved
+  progress = saving.saved
 
   <dialog.Dialog class="cavern town-map" aria-label="Towns" on.close={on.close()}>
     <header>
@@ -52,7 +53,7 @@ pub view TownMap(on.close) {
 // The towns of the same kind as the first that have been dug, and a button that digs another.
 view DugTowns(first: Int, children: view(), on.choose: Int) {
   visited =
-    play.saved.visited(play.town_id).filter(it => atlas.is_river(it) == atlas.is_river(first))
+    saving.saved.visited(play.town_id).filter(it => atlas.is_river(it) == atlas.is_river(first))
 
   <div class="towns">
     for town in visited.filter(town => atlas.charted(town) is none) {
@@ -75,7 +76,7 @@ view TownButton(town: Int, ...button) {
     <small>{atlas.label(town)}</small>
     if atlas.charted(town) is some(place) { <Miniature board={place.start}/> }
     <strong>{atlas.name(town)}</strong>
-    <LampRow lit={play.saved.lamps_in(town)}/>
+    <LampRow lit={saving.saved.lamps_in(town)}/>
   </button>
 }
 

@@ -1,9 +1,9 @@
-// A damaged save, and Stet's own notices, such as that there was no room to save.
+// A damaged save, one that there was no room for, and Stet's own notices.
 import notices { Notice, Notices }
-import ./play
+import ./saving
 
 pub view Warnings() {
-  if play.loss is some(loss) {
+  if saving.loss is some(loss) {
     <p class="trouble damage" role="alert">
       if loss == :all_progress {
         "Your saved progress couldn't be read, so the game starts afresh."
@@ -11,6 +11,12 @@ pub view Warnings() {
         "Some saved progress couldn't be read. The rest has been kept."
       }
     </p>
+  }
+  if saving.warns_of_failure {
+    <div class="trouble" role="alert">
+      <span>"Your changes couldn't be saved on this device."</span>
+      <button on.click={saving.dismiss_warning()}><span>"Dismiss"</span></button>
+    </div>
   }
   <Notices show={Trouble}/>
   <Notices status show={Trouble}/>

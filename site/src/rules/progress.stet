@@ -93,6 +93,20 @@ pub fn Progress.record(edit self, town: Int, attempt: Attempt, earned: Lamps, or
   if attempt.is_hinted and edit @put_aside.get(town) is some(kept) { kept.is_hinted = true }
 }
 
+pub fn Progress.visit(edit self, town: Int, earned: Lamps) {
+  claim @town == town and @attempts.has(town)
+  claim @lamps_in(town) == max(old @lamps_in(town), earned)
+  claim every other: Int { other == town or @lamps_in(other) == old @lamps_in(other) }
+
+  // A visit changes no game, so it can't undo what another tab has played.
+  claim every any_town: Int { @attempt_in(any_town) == old @attempt_in(any_town) }
+  claim @put_aside == old @put_aside
+
+  @town = town
+  if not @attempts.has(town) { @attempts[town] = Attempt {} }
+  if earned > @lamps_in(town) { @lamps[town] = earned }
+}
+
 pub fn Attempt.of(game: Game, is_hinted: Bool) -> Attempt {
   Attempt { turns: game.turns, is_hinted }
 }
