@@ -16,6 +16,13 @@ import time
 
 PATIENCE = 120
 
+# Notes when each town's title is first put in the page.
+NOTE_TOWNS = """
+    window.drawnAt = {}
+    new MutationObserver(() => drawnAt[document.querySelector("h2 small")?.textContent] ??= Date.now())
+        .observe(document, { subtree: true, childList: true, characterData: true })
+"""
+
 
 class Site(http.server.SimpleHTTPRequestHandler):
     def log_message(self, *_):
@@ -86,6 +93,9 @@ class Window:
         size = {"width": 1100, "height": 700, "deviceScaleFactor": 1, "mobile": False}
         self.call("Emulation.setDeviceMetricsOverride", **size)
 
+        self.call("Page.enable")
+        self.call("Page.addScriptToEvaluateOnNewDocument", source=NOTE_TOWNS)
+
         # The wind's animation would keep a slowed processor busy.
         still = {"name": "prefers-reduced-motion", "value": "reduce"}
         self.call("Emulation.setEmulatedMedia", features=[still])
@@ -113,8 +123,11 @@ class Window:
     def lamps(self):
         return len(self.texts(".panel .lamps .lit"))
 
-    def stored(self):
-        return self.evaluate("localStorage.getItem('progress')")
+    def saved(self):
+        return json.loads(self.evaluate("localStorage.getItem('progress')"))
+
+    def first_drawn(self, town):
+        return self.evaluate(f"drawnAt['Town {town}']") / 1000
 
     def begin_opening(self, town):
         self.call("Page.navigate", url=f"{self.browser.address}/?town={town}")
@@ -159,6 +172,10 @@ class Window:
                 step = "ArrowRight" if step[-1] == ">" else "ArrowLeft"
             self.browser.reply_to(self.press(step))
         self.await_frames()
+
+    def seal_r56(self):
+        self.open("R56")
+        self.play("E> E> D> D> E< F> F> G> C> C> B> G> F> F> E< A> E> F> F> G>")
 
 
 def becomes_true(seconds, condition):
