@@ -9,7 +9,7 @@ There are eighteen named towns, which take from 2 to 50 turns, and six more unde
     stet prove                # proves the claims
     stet release --scripts    # writes the site to site/dist
 
-Without `--scripts`, the tests that look at screenshots are left out.
+Without `--scripts`, the tests that look at screenshots are left out, and so are the scripts in test/, which play the built page while it's busy.
 
 ## How to play
 
@@ -26,8 +26,13 @@ Without `--scripts`, the tests that look at screenshots are left out.
 - The map's title, lamp total and Close stay in view while its towns scroll, and never cover the town that has the focus.
 - Any town can be played at any time. The browser keeps your lamps and your position in each. Two tabs in the same town show the same game, and the best lamps are kept. An address such as `?town=23`, `?town=r7` or `?town=R7` is the same town for everyone.
 - Each save that fails brings up a warning, even after Dismiss. The tab keeps what it couldn't save for as long as it's open, and its next save that has room adds all of that to what other tabs have saved meanwhile. The sound's switch is a save like any other. Until then the tab shows its own game in each town that it has played in, and follows the other tabs in the rest. If two tabs played in the same town, the later save's game stands, with the best lamps. A mere visit replaces no game.
+- Opening a town, by a link, the map or Next, loses nothing that another tab saves meanwhile, however long it takes to dig. The visit is saved before the digging begins, and changes no game. If the town is sealed and a damaged save has lost its lamps, they're lit again, and kept by the next save.
 - Opening a link visits its town, which becomes the last one played, even before a turn. A link to a town that doesn't exist shows the last one played, corrects the address, and says that there's no such town.
 - If a save is damaged, only the entry that can't be read is left out: one town's game, its put-aside game or its lamps, or which town was last. An entry for a town that doesn't exist counts as damaged. A save that can't be split into entries starts afresh, though a page that's already open keeps what it had read. The page says that saved progress couldn't be read until it has written a good save, and the browser then keeps the damaged text under `progress.unread`. A link writes one as it opens, so there the warning stays until the next good save, or a reload.
+
+### Limits
+
+- A browser has no lock on its storage. If two tabs save within a few milliseconds of each other, one of the saves can be lost.
 
 ## The rules, and how they're kept
 
@@ -49,7 +54,7 @@ Without `--scripts`, the tests that look at screenshots are left out.
 - Restart plans a roll exactly when the stones don't stand as they began. The plan lasts from 0.25 to 1.2 seconds, moves one stone or pair at a time, each with room to turn, and ends at the start. Which way and how far each stone rolls is only tested, even after a game of one turn.
 - A link that's accepted, and Next, always name a town that exists. Which town is only tested.
 
-The compiler also checks that nothing writes to the browser's storage but `saving.write`, and that Restart and its roll play none of the three sounds.
+The compiler also checks that nothing writes to the browser's storage but `saving.write`, that the code which digs a town and shows it saves nothing, and that Restart and its roll play none of the three sounds.
 
 **Where the proofs stop**
 
@@ -64,6 +69,7 @@ A town that's dug goes through the proved solver before it's shown. That the dig
 - That the search ends, and soon. No named town has more than 2,000 positions to search.
 - That the page saves each turn and hint, restores the right town, records each Restart, and has Undo bring the old game back. Tests compare a plain model with 1,200 random steps in two tabs, some of them in R1, and with 216 series of three steps after a Restart. They also try a game of 49 turns, an old save and full storage.
 - That each failed save warns, and that the next good one keeps what had failed. The model is compared with 1,000 more steps in two tabs, while storage fills and empties.
+- That a window which is opening R57, in any of the three ways, erases no turn, hint, put-aside game or lamp of another's. A script tries that in real time, with that window's processor slowed twelve times.
 - That a save with any one entry damaged opens as it would without that entry, warns the player and keeps the text. Tests try seven kinds of damage in each kind of entry.
 - That a good link makes its town the last one played, that a bad one is reported and corrected, and that neither hides a damaged save.
 - That a mark belongs to the position on the screen, and that a hint which shows has been counted. That's a `tested claim` in play.stet, which is tried after every event in the page's tests.

@@ -37,6 +37,8 @@ view Page() {
     if @listener.press(event, commands.all) is some(deed) and not event.repeat { run(deed) }
   }
 
+  if not play.has_opened { return }
+
   <main class="dark" on.keydown={press(event)}>
     <header>
       <h1>"Roll the Stone Doors"</h1>

@@ -1,6 +1,6 @@
 // Opening the page by a link to a town, or to one that doesn't exist.
 import test_tabs { BrowserTab, css, open_blank_tab, open_tab }
-import ./helpers { lamps, make_turns, message, open_muted, tally }
+import ./helpers { choose_town, lamps, make_turns, message, open_muted, tally, total }
 import ./rules/atlas { river }
 
 with test_tabs
@@ -71,4 +71,16 @@ test "a link opens its town when there's no room to save" {
   tab.set_storage_full(true)
   tab.visit("/?town=r2")
   expect tally(tab) == ["3 of 3", "0", "8"] and warning(tab).contains("starts afresh")
+}
+
+test "a visit to a sealed town lights the lamps that a damaged save had lost" {
+  turns = `[{"stone":1,"way":"clockwise"},{"stone":0,"way":"clockwise"}]`
+  save = `{"town":2,"attempts":[[1,{"turns":` + turns + `}]],"lamps":[[1,4]]}`
+  is_linked = each(true, false)
+  tab = open_with(save, if is_linked { "/?town=1" } else { "/" })
+  if not is_linked { choose_town(tab, "Doorstep") }
+  expect lamps(tab) == "3 of 3 lamps"
+  tab.click("Next")
+  tab.reload()
+  expect total(tab) == "3 lamps lit"
 }

@@ -26,10 +26,12 @@ const rattle_speed = 150.0
 
 live other_tabs = storage.watch(saving.save_key, on.outside_change: catch_up())
 
-pub var town_id = first_town()
+// Nothing is drawn until `open_first_town` has replaced the next four.
+pub var has_opened = false
+pub var town_id = 1
 pub var place = atlas.place(@town_id)
-pub var game = attempt_in(@town_id).replay(@place.town())
-var is_hinted = attempt_in(@town_id).is_hinted
+pub var game = Game(@place.town())
+var is_hinted = false
 pub var remark: Remark? = none
 
 pub live is_sealed = @game.board.is_sealed()
@@ -53,17 +55,20 @@ tested claim if motion.rolling is not none {
 fn attempt_in(town: Int) -> Attempt { saving.saved.attempt_in(town) }
 
 // A link to a town comes before the one that was played last.
-fn first_town() -> Int {
-  atlas.linked(router.query("town") else "") else saving.saved.town
-}
+task open_first_town {
+  asked = router.query("town")
+  if atlas.linked(asked else "") is some(town) {
+    await saving.hear_other_tabs()
+    saving.save_at_opening(Change { town })
+    enter(town)
+    relight()
+    return
+  }
 
-task follow_link {
-  asked = router.query("town") else return
-  if atlas.linked(asked) is none {
+  enter(saving.saved.town)
+  if asked is not none {
     @remark = :no_such_town
     show_address()
-  } else {
-    saving.save_at_opening(Change { town: @town_id, earned: @lamps_earned })
   }
 }
 
@@ -72,10 +77,28 @@ fn show_address() {
 }
 
 pub fn visit(town: Int) {
+  saving.save(Change { town })
+  enter(town)
+  relight()
+  show_address()
+}
+
+// Digging can take seconds, in which this tab hears of no other's save. So a visit is saved first,
+// and nothing is saved from here to the end of the event.
+fn enter(town: Int) {
+  claim never uses Storage.set
+
   @town_id = town
   @place = atlas.place(town)
-  resume(@place.town(), attempt_in(town), :played_on)
-  show_address()
+  show(@place.town(), attempt_in(town))
+  @has_opened = true
+}
+
+// A sealed game earns its lamps again, if a damaged save has lost them.
+fn relight() {
+  if @lamps_earned > saving.saved.lamps_in(@town_id) {
+    saving.save_later(Change { town: @town_id, earned: @lamps_earned })
+  }
 }
 
 pub fn move_on() {
@@ -89,8 +112,8 @@ fn catch_up() {
   if attempt != current_attempt() { show(@game.town, attempt) }
 }
 
-fn resume(town: Town, attempt: Attempt, origin: Origin) {
-  show(town, attempt)
+fn resume(attempt: Attempt, origin: Origin) {
+  show(@game.town, attempt)
   save(origin)
 }
 
@@ -128,7 +151,7 @@ pub fn undo() {
   if @game.undo() is some(back) {
     after_turn(back)
   } else if saving.saved.put_aside.get(@town_id) is some(earlier) {
-    resume(@game.town, earlier, :brought_back)
+    resume(earlier, :brought_back)
     @remark = :brought_back
   }
 }
@@ -177,14 +200,16 @@ pub fn restart() {
 
   pressed = Clock.monotonic()
   plan = Roll.back(@game, motion.moving)
-  resume(@game.town, Attempt {}, :restarted(current_attempt()))
+  resume(Attempt {}, :restarted(current_attempt()))
   if plan is some(it) { motion.roll_back(it, pressed) }
 }
 
 pub fn ask_for_hint() {
-  hint = @game.hint() else return
+  if @is_sealed { return }
   motion.end_roll()
-  @remark = :hinted(hint)
   @is_hinted = true
+
+  // As with digging, the save comes before the search.
   save(:played_on)
+  @remark = :hinted(@game.hint() else panic("there's a hint until the town is sealed"))
 }

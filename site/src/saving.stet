@@ -46,10 +46,19 @@ pub fn read_again() {
   if text != @stored.text { @stored = read(text, @stored.progress) }
 }
 
+// What a tab reads is only brought up to date between its tasks, and starting the page is a long one.
+// The first sleep ends that, and the second lets the saves that came in meanwhile go first.
+pub fn hear_other_tabs() {
+  for _ in 0..2 { await sleep(0s) }
+}
+
 pub fn save(change: Change) {
-  changes.add(edit @unsaved, change)
+  save_later(change)
   write(@is_sound_on)
 }
+
+// The change shows at once, and goes with the next save.
+pub fn save_later(change: Change) { changes.add(edit @unsaved, change) }
 
 pub fn save_at_opening(change: Change) {
   found = @loss
