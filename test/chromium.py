@@ -153,16 +153,24 @@ class Window:
             ({{ x: box.x + box.width / 2, y: box.y + box.height / 2 }})
         }}""")
 
-    # These don't wait for the page, which may be busy. Each returns its last call.
+    # These four don't wait for the page, which may be busy.
+    def mouse(self, kind, point):
+        self.send("Input.dispatchMouseEvent", type=kind, button="left", clickCount=1, **point)
+
     def click(self, point):
         for kind in ["mousePressed", "mouseReleased"]:
-            last = self.send("Input.dispatchMouseEvent", type=kind, button="left", clickCount=1, **point)
-        return last
+            self.mouse(kind, point)
+
+    def tap(self, point):
+        self.send("Input.dispatchTouchEvent", type="touchStart", touchPoints=[point])
+        self.send("Input.dispatchTouchEvent", type="touchEnd", touchPoints=[])
 
     def press(self, key):
-        for kind in ["keyDown", "keyUp"]:
-            last = self.send("Input.dispatchKeyEvent", type=kind, key=key)
-        return last
+        """Returns the call that lets the key go."""
+        code = {"Tab": 9, "Enter": 13, " ": 32}.get(key, 0)
+        named = {"key": key, "windowsVirtualKeyCode": code}
+        self.send("Input.dispatchKeyEvent", type="keyDown", text=chr(code) if code else "", **named)
+        return self.send("Input.dispatchKeyEvent", type="keyUp", **named)
 
     def play(self, steps):
         """"B> A< h" turns B clockwise and A counterclockwise, and then presses H."""

@@ -1,0 +1,26 @@
+// Presses that weren't made on what they come to land on.
+import test_tabs { css, wait }
+import ./helpers { drag_round, make_turns, open_muted, point, tally }
+
+with test_tabs
+
+test "a press that began in the last town does nothing to the next" {
+  tab = open_muted(2)
+  make_turns(tab, "A<")
+  tab.visit("/?town=1")
+  make_turns(tab, "B> A>")
+  target = each("Undo", "Restart", "Stone A", "Stone B")
+  tab.point_at(target, 30.0, 30.0)
+  tab.pointer_down()
+  wait(100ms)
+  tab.press("n")
+  if target.starts_with("Stone") and each(true, false) {
+    for bearing in [0.0, 45.0, 90.0] { point(tab, target, bearing) }
+  }
+
+  tab.pointer_up()
+  expect tab.has_text(css("h2"), "Three Sisters") and tally(tab)[1] == "1"
+  drag_round(tab, "Stone B", 90.0)
+  tab.pointer_up()
+  expect tally(tab)[1] == "2"
+}
