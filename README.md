@@ -19,6 +19,7 @@ Without `--scripts`, the tests that look at screenshots are left out, and so are
 - Only the river towns, R1 to R999999, have ropes, and none can be sealed without turning each of its pairs. R1 to R6 are named, and each takes more turns than the one before. The rest are dug, with eight stones, one rope and at least 20 turns. So that none is slow to open, the digger gives up after a fixed number of tries, and about one number in 200 gets the same spare town. "Dig a river town" opens the first that hasn't been visited. They're saved as other towns are, and their lamps count in the total.
 - Next leads from town 18 to R1, on through the river towns, and from the last to town 1. From town 19 it goes on through the numbered towns.
 - A town earns one lamp for being sealed, two if no hint was taken, and three if it also took the fewest turns. The panel says beside Hint what it costs. Restart begins an attempt with no hint counted, even if you remember the hints.
+- A click, tap, drag or key that begins before a town is on the screen does nothing to that town, though the browser delivers it afterward. That holds however the town was chosen.
 - After Next, the focus is on the panel and not on Hint, so a second Enter or Space does nothing to the game.
 - Restart puts the game aside. Each town keeps one such game, through reloads and visits to other towns, and in every tab. Undo first takes back the new attempt's turns, and then brings the old game back, whole. The old game is dropped only when the new attempt seals the town, or when Restart puts aside another game of at least one turn. Its own hints come back with it, and a hint that's taken in its town meanwhile counts against it too.
 - On Restart the stones roll back from where they stand, one stone or pair at a time and only by turns that the rules allow. They go the way that they came, leaving out detours. That takes at least a quarter of a second, and they're at rest within a second and a half, however long the game was. If they already stand as they began, nothing rolls.
@@ -70,6 +71,7 @@ A town that's dug goes through the proved solver before it's shown. That the dig
 - That the page saves each turn and hint, restores the right town, records each Restart, and has Undo bring the old game back. Tests compare a plain model with 1,200 random steps in two tabs, some of them in R1, and with 216 series of three steps after a Restart. They also try a game of 49 turns, an old save and full storage.
 - That each failed save warns, and that the next good one keeps what had failed. The model is compared with 1,000 more steps in two tabs, while storage fills and empties.
 - That a window which is opening R57, in any of the three ways, erases no turn, hint, put-aside game or lamp of another's. A script tries that in real time, with that window's processor slowed twelve times.
+- That no press reaches a town before it can be seen. A script clicks, taps and drags where each of R57's stones and buttons is about to be, and presses its keys. The town counts as seen from the second frame that has it.
 - That a save with any one entry damaged opens as it would without that entry, warns the player and keeps the text. Tests try seven kinds of damage in each kind of entry.
 - That a good link makes its town the last one played, that a bad one is reported and corrected, and that neither hides a damaged save.
 - That a mark belongs to the position on the screen, and that a hint which shows has been counted. That's a `tested claim` in play.stet, which is tried after every event in the page's tests.
@@ -97,6 +99,7 @@ The tests' browser doesn't play CSS animations, so nothing checks how long a fad
 | rules/ | The board, the solver, a game and its way back, the towns, the two diggers and the saves. It has no vars or views |
 | play.stet, motion.stet | The game on the screen, the one stone or pair that's moving, and the clock of Restart's roll |
 | saving.stet | All that's read from the browser's storage or written there, and the changes that are waiting for room |
+| presses.stet | Drops the presses that weren't aimed at what they land on |
 | scene/ | The drawing and its geometry, the plan of a roll, and the handles that turn the stones |
 | app.stet, panel.stet, town_map.stet, help.stet, warnings.stet | The page around the drawing |
 | helpers.tests, pictures.tests | Ways for tests to play the page and look at it. site/host/read_screenshot.py decodes their screenshots, which stay in tmp/screenshots |

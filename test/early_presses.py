@@ -44,6 +44,9 @@ def check_second_click(window):
     window.seal_r56()
     window.click(choose_r57(window, "Next"))
     await_r57(window)
+
+    # Nor has the click put the focus on Hint.
+    window.play("Enter")
     expect((window.turns(), window.texts(".advice")), (0, []), "R57's turns and hint")
     window.play(SOLUTION)
     expect(window.lamps(), 3, "R57's lamps")

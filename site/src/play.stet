@@ -2,6 +2,7 @@
 import router
 import storage
 import ./motion
+import ./presses
 import ./rules/atlas
 import ./rules/board { Turn }
 import ./rules/changes { Change, Play }
@@ -92,6 +93,7 @@ fn enter(town: Int) {
   @place = atlas.place(town)
   show(@place.town(), attempt_in(town))
   @has_opened = true
+  presses.wait_for_town()
 }
 
 // A sealed game earns its lamps again, if a damaged save has lost them.

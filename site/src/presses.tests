@@ -5,6 +5,7 @@ import ./helpers { drag_round, make_turns, open_muted, point, tally }
 with test_tabs
 
 test "a press that began in the last town does nothing to the next" {
+  set_time_limit(2m)
   tab = open_muted(2)
   make_turns(tab, "A<")
   tab.visit("/?town=1")

@@ -31,6 +31,13 @@ pub view Handle(index: Int, stone: Stone) {
   var was_dragged = false
   var hovered = Way.clockwise
 
+  // A press that began in the last town can't become a drag in this one.
+  task forget_press {
+    restart on play.town_id
+
+    @press = none
+  }
+
   fn turn(way: Way) { play.turn(Turn { stone: index, way }) }
 
   // With one of these held, a key is the browser's, as Alt and the left arrow is for Back.
