@@ -105,3 +105,25 @@ test "straight after Next, a hint can still be asked for in every way" {
   for key in keys.words() { tab.press(key) }
   expect tab.count(css(".hint")) == 1
 }
+
+test "an Enter that's held on the map turns no stone in the town that it opens" {
+  tab = open_muted(1)
+  make_turns(tab, "B> A>")
+  for key in ["t", "tab"] { tab.press(key) }
+  expect tab.has_text(css(".town:focus"), "Three Sisters")
+  hold(tab, "enter")
+  expect tally(tab) == ["3 of 3", "0", "4"] and tab.is_focused("Stone A")
+  tab.press("enter")
+  expect tally(tab)[1] == "1"
+}
+
+test "an Enter that's held on How to play's Close turns no stone" {
+  tab = open_muted(1)
+  make_turns(tab, "B>")
+  tab.press("?")
+  expect tab.is_focused("Close")
+  hold(tab, "enter")
+  expect tally(tab)[1] == "1"
+  make_turns(tab, "A>")
+  expect tally(tab)[1] == "2" and lamps(tab) == "3 of 3 lamps"
+}
