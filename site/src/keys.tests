@@ -1,5 +1,5 @@
 // Keys that are held down, or pressed once too often.
-import test_tabs { BrowserTab, css }
+import test_tabs { BrowserTab, css, wait }
 import ./commands
 import ./helpers { lamps, make_turns, open_muted, tally }
 
@@ -126,4 +126,51 @@ test "an Enter that's held on How to play's Close turns no stone" {
   expect tally(tab)[1] == "1"
   make_turns(tab, "A>")
   expect tally(tab)[1] == "2" and lamps(tab) == "3 of 3 lamps"
+}
+
+test "a held key does nothing to any stone or button that gets the focus afterward" {
+  set_time_limit(2m)
+  key = each("enter", "space", "left", "right")
+  tab = open_muted(2)
+  make_turns(tab, "A<")
+  targets = ["Stone A", "Stone B", "Undo", "Restart", "Hint", "Sound", "Towns", "Close", "Dovecote"]
+  for target in targets {
+    // Stone C is blocked.
+    tab.focus("Stone C")
+    tab.key_down(key)
+    is_on_map = target is "Close" | "Dovecote"
+    if is_on_map { tab.click("Towns") }
+    tab.focus(if target == "Dovecote" { css(".town", showing: target) } else { target })
+    before = (tab.screen(), tab.stored(:local, "progress"))
+    for _ in 0..3 { tab.key_repeat(key) }
+    tab.key_up(key)
+    expect (tab.screen(), tab.stored(:local, "progress")) == before
+    if is_on_map { tab.press("escape") }
+  }
+}
+
+test "a key that's held on a stone turns it at each repeat, but not in the next town" {
+  key = each("enter", "space", "left", "right")
+  tab = open_muted(1)
+  tab.focus("Stone B")
+  hold(tab, key)
+  expect tally(tab)[1] == "7"
+  tab.press("r")
+  make_turns(tab, "B>")
+  tab.focus("Stone A")
+  tab.key_down(key)
+  expect tally(tab) == ["0 of 1", "2", "2"]
+  wait(100ms)
+  tab.press("n")
+  tab.key_repeat(key)
+  tab.key_up(key)
+  expect tally(tab) == ["3 of 3", "0", "4"] and tab.is_focused("Stone A")
+}
+
+test "a held Tab goes on from stone to stone" {
+  tab = open_muted(2)
+  tab.focus("Stone A")
+  tab.key_down("tab")
+  tab.key_repeat("tab")
+  expect tab.is_focused("Stone C")
 }
