@@ -20,6 +20,7 @@ Without `--scripts`, the tests that look at screenshots are left out, and so are
 - Next leads from town 18 to R1, on through the river towns, and from the last to town 1. From town 19 it goes on through the numbered towns.
 - A town earns one lamp for being sealed, two if no hint was taken, and three if it also took the fewest turns. The panel says beside Hint what it costs. Restart begins an attempt with no hint counted, even if you remember the hints.
 - A click, tap, drag or key that begins before a town is on the screen does nothing to that town, though the browser delivers it afterward. That holds however the town was chosen.
+- A held key turns no stone and presses no button but the one that it went down on, and only in the town that it went down in. On a stone, each repeat is a turn.
 - After Next, the focus is on the panel and not on Hint, so a second Enter or Space does nothing to the game.
 - Restart puts the game aside. Each town keeps one such game, through reloads and visits to other towns, and in every tab. Undo first takes back the new attempt's turns, and then brings the old game back, whole. The old game is dropped only when the new attempt seals the town, or when Restart puts aside another game of at least one turn. Its own hints come back with it, and a hint that's taken in its town meanwhile counts against it too.
 - On Restart the stones roll back from where they stand, one stone or pair at a time and only by turns that the rules allow. They go the way that they came, leaving out detours. That takes at least a quarter of a second, and they're at rest within a second and a half, however long the game was. If they already stand as they began, nothing rolls.
@@ -81,7 +82,7 @@ A town that's dug goes through the proved solver before it's shown. That the dig
 - That the player sees it. Tests read the pixels of screenshots, in a few towns. Each stone is painted in its own space, at rest and while it's dragged. Rock hides a sealed tunnel and wind fills an open one. The rooms light up when the town is sealed, and the panel shows its lamps. Just the blockers turn red, just the hinted stone or pair turns green, and each arrow points the right way. The two kinds of rope differ in shape at 360 by 640.
 - That a rope's path keeps off its stones' letters and tunnels, and that a click on it goes to the stone.
 - That the named towns, town 19 and R7 haven't changed.
-- Taps that slip, drags, interrupted drags, two fingers at once, and the keys. The keys are left to the browser while Alt, Ctrl or Meta is held. A held shortcut acts once, and no Enter or Space straight after the Next button changes the next town.
+- Taps that slip, drags, interrupted drags, two fingers at once, and the keys. The keys are left to the browser while Alt, Ctrl or Meta is held. A held shortcut acts once, a held key does nothing to what gets the focus afterward, and no Enter or Space straight after the Next button changes the next town.
 - That everything is in view in five common shapes of window. In 25 smaller ones, where the page may scroll, no stone or button is cut off or covered. The title is never behind the panel, and is hidden only in a low window. In five sizes of window, the warnings of full storage and of a damaged save cover no stone or button. Town 17's letters are at least 11 pixels at 320 by 568. The rooms are centered in the window, except in a low one, where the panel would hide them. In five sizes of window, the map's heading and the town that has the focus stay in view as Tab goes through the towns.
 
 **Not checked**

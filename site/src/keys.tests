@@ -128,6 +128,12 @@ test "an Enter that's held on How to play's Close turns no stone" {
   expect tally(tab)[1] == "2" and lamps(tab) == "3 of 3 lamps"
 }
 
+// It leaves out the tooltips, which any key closes.
+fn game_and_saves(tab: BrowserTab) -> List<Text> {
+  saves = ["progress", "sound"].map(key => tab.stored(:local, key) else "")
+  tab.texts(css(".panel, dialog")) + saves
+}
+
 test "a held key does nothing to any stone or button that gets the focus afterward" {
   set_time_limit(2m)
   key = each("enter", "space", "left", "right")
@@ -141,10 +147,10 @@ test "a held key does nothing to any stone or button that gets the focus afterwa
     is_on_map = target is "Close" | "Dovecote"
     if is_on_map { tab.click("Towns") }
     tab.focus(if target == "Dovecote" { css(".town", showing: target) } else { target })
-    before = (tab.screen(), tab.stored(:local, "progress"))
+    before = game_and_saves(tab)
     for _ in 0..3 { tab.key_repeat(key) }
     tab.key_up(key)
-    expect (tab.screen(), tab.stored(:local, "progress")) == before
+    expect game_and_saves(tab) == before
     if is_on_map { tab.press("escape") }
   }
 }

@@ -1,9 +1,12 @@
 // Drops each press that the player didn't aim at what it lands on, before any handler hears it.
 import browser
 
+data KeyPress { target: EventTarget?, at: F64 }
+
 // When the town came on the screen. It's none until then.
 var shown_at: F64? = none
 var pointer_down_at: F64? = none
+var keys_down = Map<Text, KeyPress>()
 
 // The browser keeps the presses that are made while a town is dug, and sends them to the new town.
 pub action wait_for_town() {
@@ -27,6 +30,7 @@ task listen {
   window.on_mousedown(event => drop_if_unseen(event, event.time_stamp), capture: true)
   window.on_click(event => check_click(event), capture: true)
   window.on_keydown(event => check_key(event), capture: true)
+  window.on_keyup(event => _ = @keys_down.swap_remove(event.code), capture: true)
 }
 
 fn check_pointer_down(event: Event) {
@@ -47,8 +51,15 @@ fn drop_if_unseen(event: Event, began: F64) {
   event.prevent_default()
 }
 
+// A held key repeats wherever the focus has got to, but belongs to what it went down on.
 fn check_key(event: KeyboardEvent) {
-  if could_see_town(event.time_stamp) { return }
+  if event.key == "Tab" { return }
+  target = event.target
+  if not event.repeat { @keys_down[event.code] = KeyPress { target, at: event.time_stamp } }
+  if @keys_down.get(event.code) is some(press) and press.target == target {
+    if could_see_town(press.at) { return }
+  }
+
   event.stop_propagation()
 
   // These two would press a button. The browser may still act on the rest.
