@@ -1,7 +1,7 @@
 // Saves that can't be read, in part or at all.
 import json
 import test_tabs { BrowserTab, css, open_blank_tab }
-import ./helpers { choose_town, lamps, make_turns, tally }
+import ./helpers { choose_town, lamps, make_turns, open_muted, tally, total }
 import ./rules/progress { Progress }
 
 with test_tabs
@@ -163,4 +163,29 @@ test "the good entries of a damaged save outlast a spell of full storage" {
   tab.reload()
   expect tally(tab)[1] == "3" and lamps_on_map(tab) == "310" and warning(tab) == ""
   expect tab.stored(:local, "progress.unread") == save
+}
+
+test "a misspelled name for the lamps is damage, and its text is kept" {
+  save = `{"town":2,"attempts":[],"lampr":[[1,3],[2,3]]}`
+  tab = open_with(save)
+  expect tab.has_text(css("h2"), "Three Sisters") and warning(tab) == partly_lost
+  make_turns(tab, "A<")
+  expect tab.stored(:local, "progress.unread") == save
+  good = open_with(save.replace("lampr", "lamps"), browser: "good")
+  expect warning(good) == "" and total(good) == "6 lamps lit"
+}
+
+test "a misspelled name in one game costs just that game" {
+  played = open_muted(1)
+  make_turns(played, "B> A>")
+  played.click("Next")
+  make_turns(played, "A< B> B>")
+  save = (played.stored(:local, "progress") else "").replace(`[2,{"turns"`, `[2,{"turnr"`)
+  played.close()
+  tab = open_with(save)
+  expect warning(tab) == partly_lost and tally(tab) == ["3 of 3", "0", "4"]
+  make_turns(tab, "A<")
+  expect tab.stored(:local, "progress.unread") == save
+  choose_town(tab, "Doorstep")
+  expect tally(tab) == ["0 of 1", "2", "2"] and lamps(tab) == "3 of 3 lamps"
 }
