@@ -189,3 +189,34 @@ test "a misspelled name in one game costs just that game" {
   choose_town(tab, "Doorstep")
   expect tally(tab) == ["0 of 1", "2", "2"] and lamps(tab) == "3 of 3 lamps"
 }
+
+// The entry with one of its names changed, and with a stray name added to each of its objects.
+fn misnamings(entry: Str) -> List<Text> {
+  changed = ["turns", "stone", "way", "is_hinted"].map(name => entry.replace(name, "{name}x"))
+  strays = [`"lamps":[],`, `"__proto__":null,`, `"":0,`]
+  changed + strays.flat_map(stray => {
+    [`"turns"`, `"stone"`].map(name => entry.replace(name, stray + name))
+  })
+}
+
+test "any name that the page never writes in a game or a put-aside game costs just that entry" {
+  set_time_limit(2m)
+  at = each(2, 4)
+  entries = misnamings(good_entries[at])
+  damaged = open_with(save_with(at, entries[each(0..entries.size)]))
+  expect warning(damaged) == partly_lost
+  expect_same_progress(damaged, open_with(save_with(at, ""), browser: "good"))
+}
+
+test "any such name at the top costs just what's under it" {
+  set_time_limit(2m)
+  name = each("town", "attempts", "put_aside", "lamps", "spare")
+  var good = json.parse(save_with(0, "2")).tree()
+  var damaged = copy good
+  _ = damaged.put(each("{name}x", "turns", "__proto__"), good.get(name) else :null)
+  _ = damaged.remove(name)
+  _ = good.remove(name)
+  tab = open_with(damaged.json())
+  expect warning(tab) == partly_lost
+  expect_same_progress(tab, open_with(good.json(), browser: "good"))
+}

@@ -9,6 +9,9 @@ Parts is Json
 
 // Returns none if any entry is damaged, as one is that names no town.
 pub fn read_whole(text: Str) -> Progress? {
+  // A text with a name that the page never writes, at any depth, has no strict meaning.
+  claim if result is some(saved) { json.means_strictly(json.unmarked(text), saved) }
+
   saved = try json.try_decode<Progress>(text)
   if names_only_towns(saved) { saved } else { none }
 }
