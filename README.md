@@ -30,7 +30,7 @@ Without `--scripts`, the tests that look at screenshots are left out, and so are
 - Each save that fails brings up a warning, even after Dismiss. The tab keeps what it couldn't save for as long as it's open, and its next save that has room adds all of that to what other tabs have saved meanwhile. The sound's switch is a save like any other. Until then the tab shows its own game in each town that it has played in, and follows the other tabs in the rest. If two tabs played in the same town, the later save's game stands, with the best lamps. A mere visit replaces no game.
 - Opening a town, by a link, the map or Next, loses nothing that another tab saves meanwhile, however long it takes to dig. The visit is saved before the digging begins, and changes no game. If the town is sealed and a damaged save has lost its lamps, they're lit again, and kept by the next save.
 - Opening a link visits its town, which becomes the last one played, even before a turn. A link to a town that doesn't exist shows the last one played, corrects the address, and says that there's no such town.
-- If a save is damaged, only the entry that can't be read is left out: one town's game, its put-aside game or its lamps, or which town was last. An entry for a town that doesn't exist counts as damaged. A save that can't be split into entries starts afresh, though a page that's already open keeps what it had read. The page says that saved progress couldn't be read until it has written a good save, and the browser then keeps the damaged text under `progress.unread`. A link writes one as it opens, so there the warning stays until the next good save, or a reload.
+- If a save is damaged, only the entry that can't be read is left out: one town's game, its put-aside game or its lamps, or which town was last. An entry for a town that doesn't exist counts as damaged. So does a name that the page never writes, or a null. Inside a game or a put-aside game that costs just that entry, and at the top, just what's under that name. A save that can't be split into entries starts afresh, though a page that's already open keeps what it had read. The page says that saved progress couldn't be read until it has written a good save, and the browser then keeps the damaged text under `progress.unread`. A link writes one as it opens, so there the warning stays until the next good save, or a reload.
 
 ### Limits
 
@@ -51,7 +51,7 @@ Without `--scripts`, the tests that look at screenshots are left out, and so are
 - When a tab's changes are made on top of a save, no town loses a lamp, and each has those that the changes earned. A town that they played in has the last game that was played there, and any other has its game and its put-aside game as they were.
 - A game of any length that's recorded and replayed in the same town comes back as it was left, with its turns to undo and whether a hint was taken. Writing the progress as JSON and reading it back loses nothing. If a save has turns that the rules refuse, just those are left out, and replaying it never panics.
 - Restart puts aside any game of at least one turn. That game stays in its own town, with every turn, until it's brought back, the town is sealed, or Restart puts aside another. It counts as hinted exactly if it had a hint, or one has been taken in its town since.
-- A good save, which names only towns that exist, is never taken for damaged. That a damaged save is noticed and its good entries are kept is only tested, but for one step: a list of entries is read without skipping any town that has a good one.
+- A good save, which names only towns that exist, is never taken for damaged. A save with a name that the page never writes is never taken for good. That the player is told of damage, and that the good entries are kept, is only tested, but for one step: a list of entries is read without skipping any town that has a good one.
 - Only one stone or pair is off its notch at a time, and a blocked one by two degrees at most. A stone's partner is off by just as much, and the opposite way if the rope is crossed.
 - Restart plans a roll exactly when the stones don't stand as they began. The plan lasts from 0.25 to 1.2 seconds, moves one stone or pair at a time, each with room to turn, and ends at the start. Which way and how far each stone rolls is only tested, even after a game of one turn.
 - A link that's accepted, and Next, always name a town that exists. Which town is only tested.
@@ -73,7 +73,7 @@ A town that's dug goes through the proved solver before it's shown. That the dig
 - That each failed save warns, and that the next good one keeps what had failed. The model is compared with 1,000 more steps in two tabs, while storage fills and empties.
 - That a window which is opening R57, in any of the three ways, erases no turn, hint, put-aside game or lamp of another's. A script tries that in real time, with that window's processor slowed twelve times.
 - That no press reaches a town before it can be seen. A script clicks, taps and drags where each of R57's stones and buttons is about to be, and presses its keys. The town counts as seen from the second frame that has it.
-- That a save with any one entry damaged opens as it would without that entry, warns the player and keeps the text. Tests try seven kinds of damage in each kind of entry.
+- That a save with any one entry damaged opens as it would without that entry, warns the player and keeps the text. Tests try seven kinds of damage in each kind of entry, and a changed or added name at each depth.
 - That a good link makes its town the last one played, that a bad one is reported and corrected, and that neither hides a damaged save.
 - That a mark belongs to the position on the screen, and that a hint which shows has been counted. That's a `tested claim` in play.stet, which is tried after every event in the page's tests.
 - That the planned roll has no leap in it, though after a long game each swing gets only a frame or two. That the stones are at rest at their start within a second and a half, even in a hidden tab or at one frame a second. That whatever the player does next ends the roll, and that it never runs under a mark or in an attempt that has begun, which is a second `tested claim`.

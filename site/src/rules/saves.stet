@@ -7,14 +7,16 @@ import ./progress { Progress }
 data Parts { town: RawJson?, attempts: RawJson?, lamps: RawJson?, put_aside: RawJson? }
 Parts is Json
 
-// Returns none if any entry is damaged, as one is that names no town.
+// Returns none if any entry is damaged, as one is that names no town or has a stray name.
 pub fn read_whole(text: Str) -> Progress? {
   // A text with a name that the page never writes, at any depth, has no strict meaning.
   claim if result is some(saved) { json.means_strictly(json.unmarked(text), saved) }
 
-  saved = try json.try_decode<Progress>(text)
+  saved = try read_strictly<Progress>(text)
   if names_only_towns(saved) { saved } else { none }
 }
+
+fn read_strictly<T: Json + Owned>(text: Str) -> T? { json.decode_strict<T>(text) catch _ { none } }
 
 fn names_only_towns(saved: Progress) -> Bool {
   atlas.has(saved.town)
@@ -42,14 +44,14 @@ fn entries_of(part: RawJson?) -> List<Text> {
 fn add_readable<T: Json + Copy + Owned + Equal>(edit known: Map<Int, T>, entries: [Text]) {
   // Whatever the other entries hold, a town that has a good one isn't left out.
   claim every entry in entries {
-    if json.try_decode<(Int, T)>(entry) is some((town, _)) and atlas.has(town) {
+    if read_strictly<(Int, T)>(entry) is some((town, _)) and atlas.has(town) {
       known.get(town) is some(value)
-        and any own in entries { json.try_decode<(Int, T)>(own) == some((town, value)) }
+        and any own in entries { read_strictly<(Int, T)>(own) == some((town, value)) }
     }
   }
 
   for entry in entries {
-    (town, value) = json.try_decode<(Int, T)>(entry) else continue
+    (town, value) = read_strictly<(Int, T)>(entry) else continue
     if atlas.has(town) { known[town] = value }
   }
 }
