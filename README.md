@@ -34,6 +34,8 @@ Without `--scripts`, the tests that look at screenshots are left out, and so are
 
 ### Limits
 
+- A press that moves less than 15 pixels is a tap, so a short drag can turn a stone the other way.
+- A saved turn that the rules refuse is left out without a warning, and later turns may go with it.
 - A browser has no lock on its storage. If two tabs save within a few milliseconds of each other, one of the saves can be lost.
 
 ## The rules, and how they're kept
@@ -48,7 +50,7 @@ Without `--scripts`, the tests that look at screenshots are left out, and so are
 - There are no dead ends. Until the town is sealed there's a hint, it's never a turn that would be refused, and it begins a shortest route from the current position. The number of turns that it gives is that route's length.
 - Undo takes back exactly the last turn.
 - A town that isn't sealed earns no lamp. A sealed one earns one if a hint is recorded, and otherwise three for a shortest route and two for any other. Recording an attempt never takes lamps away, and leaves the other towns' lamps and positions alone.
-- When a tab's changes are made on top of a save, no town loses a lamp, and each has those that the changes earned. A town that they played in has the last game that was played there, and any other has its game and its put-aside game as they were.
+- When a tab's changes are made on top of a save, no town loses a lamp, and each has those that the changes earned. A town that they played in has the last game that was played there, and any other has its game and its put-aside game as they were. That the tab keeps the right changes is only tested.
 - A game of any length that's recorded and replayed in the same town comes back as it was left, with its turns to undo and whether a hint was taken. Writing the progress as JSON and reading it back loses nothing. If a save has turns that the rules refuse, just those are left out, and replaying it never panics.
 - Restart puts aside any game of at least one turn. That game stays in its own town, with every turn, until it's brought back, the town is sealed, or Restart puts aside another. It counts as hinted exactly if it had a hint, or one has been taken in its town since.
 - A good save, which names only towns that exist, is never taken for damaged. A save with a name that the page never writes is never taken for good. That the player is told of damage, and that the good entries are kept, is only tested, but for one step: a list of entries is read without skipping any town that has a good one.
@@ -97,7 +99,7 @@ The tests' browser doesn't play CSS animations, so nothing checks how long a fad
 
 | In site/src | What it has |
 |-|-|
-| rules/ | The board, the solver, a game and its way back, the towns, the two diggers and the saves. It has no vars or views |
+| rules/ | The board, the solver, a game and its way back, the towns, the two diggers, the saves and the changes to them. It has no vars or views |
 | play.stet, motion.stet | The game on the screen, the one stone or pair that's moving, and the clock of Restart's roll |
 | saving.stet | All that's read from the browser's storage or written there, and the changes that are waiting for room |
 | presses.stet | Drops the presses that weren't aimed at what they land on |

@@ -1,5 +1,7 @@
 # Reviews
 
+Bugs 1 to 5 below have since been fixed. README.md says what holds today.
+
 ## 2027-01-09, of 371565c
 
 ### Bugs

@@ -55,7 +55,10 @@ fn drop_if_unseen(event: Event, began: F64) {
 fn check_key(event: KeyboardEvent) {
   if event.key == "Tab" { return }
   target = event.target
-  if not event.repeat { @keys_down[event.code] = KeyPress { target, at: event.time_stamp } }
+  if not event.repeat {
+    @keys_down[event.code] = KeyPress { target, at: event.time_stamp }
+  }
+
   if @keys_down.get(event.code) is some(press) and press.target == target {
     if could_see_town(press.at) { return }
   }

@@ -10,8 +10,8 @@ data Stored { text: Text? = none, progress: Progress = Progress {}, is_damaged: 
 
 pub const save_key = "progress"
 
-// This is only written through, since a slot stops reading once a save has failed. When it replaces
-// a damaged text, it keeps that under "progress.unread".
+// This slot is only for writing, since it stops reading once a save has failed. When it replaces a
+// damaged text, it keeps that under "progress.unread".
 live slot = storage.slot(save_key, Progress {}, from_text: saves.read_whole, shows_notice: false)
 live sound = storage.slot("sound", true, shows_notice: false)
 
@@ -46,8 +46,8 @@ pub fn read_again() {
   if text != @stored.text { @stored = read(text, @stored.progress) }
 }
 
-// What a tab reads is only brought up to date between its tasks, and starting the page is a long one.
-// The first sleep ends that, and the second lets the saves that came in meanwhile go first.
+// A tab hears of other tabs' saves only between its tasks, and starting the page is a long one. The
+// first sleep ends that, and the second lets the saves that came in meanwhile go first.
 pub fn hear_other_tabs() {
   for _ in 0..2 { await sleep(0s) }
 }

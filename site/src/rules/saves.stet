@@ -16,7 +16,9 @@ pub fn read_whole(text: Str) -> Progress? {
   if names_only_towns(saved) { saved } else { none }
 }
 
-fn read_strictly<T: Json + Owned>(text: Str) -> T? { json.decode_strict<T>(text) catch _ { none } }
+fn read_strictly<T: Json + Owned>(text: Str) -> T? {
+  json.decode_strict<T>(text) catch _ { none }
+}
 
 fn names_only_towns(saved: Progress) -> Bool {
   atlas.has(saved.town)
