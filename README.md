@@ -37,6 +37,7 @@ Without `--scripts`, the tests that look at screenshots are left out, and so are
 - A press that moves less than 15 pixels is a tap, so a short drag can turn a stone the other way.
 - A saved turn that the rules refuse is left out without a warning, and later turns may go with it.
 - A browser has no lock on its storage. If two tabs save within a few milliseconds of each other, one of the saves can be lost.
+- After a hinted or longer game, the panel offers a second or third lamp even if the town already has it.
 
 ## The rules, and how they're kept
 
