@@ -1,5 +1,5 @@
 import test_tabs { css, open_blank_tab, open_tab, wait }
-import ./helpers { angles, make_turns, open_muted, scoops, tally }
+import ./helpers { angles, make_turns, open_muted, scoops, tally, turn_count }
 
 with test_tabs
 
@@ -16,7 +16,7 @@ test "a free stone turns either way, and a blocked one stays" {
 test "Alt and the left arrow, which is the browser's Back, doesn't turn a stone" {
   tab = open_tab("/")
   tab.press_in("Stone B", "alt+left")
-  expect tally(tab)[1] == "0"
+  expect turn_count(tab) == 0
 }
 
 test "no key does anything to the game while Alt, Ctrl or Meta is held" {
@@ -118,7 +118,7 @@ test "stones don't roll for someone who has asked for less motion" {
   tab.set_reduced_motion(true)
   tab.visit("/")
   tab.press_in("Stone B", "right")
-  expect angles(tab) == [0.0, 0.0] and tally(tab)[1] == "1"
+  expect angles(tab) == [0.0, 0.0] and turn_count(tab) == 1
 }
 
 test "each key does what the help says" {
@@ -127,11 +127,11 @@ test "each key does what the help says" {
   expect tab.has_text(css("h2"), "Doorstep")
   make_turns(tab, "B< B<")
   tab.press("u")
-  expect tally(tab)[1] == "1"
+  expect turn_count(tab) == 1
   tab.press("h")
   expect tab.count(css(".hint")) == 1
   tab.press("r")
-  expect tally(tab)[1] == "0" and tab.count(css(".hint")) == 0
+  expect turn_count(tab) == 0 and tab.count(css(".hint")) == 0
   make_turns(tab, "B> A>")
   tab.press("n")
   expect tab.has_text(css("h2"), "Three Sisters")
@@ -147,7 +147,7 @@ test "the help shows a blocked stone and a free one, and keeps keys from the gam
   expect tab.count(css("figure:last-child .blocker")) == 0
   tab.press("r")
   tab.press("escape")
-  expect tab.count(css("dialog")) == 0 and tally(tab)[1] == "1"
+  expect tab.count(css("dialog")) == 0 and turn_count(tab) == 1
 }
 
 test "the help shows both kinds of rope" {

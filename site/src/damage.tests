@@ -1,7 +1,7 @@
 // Saves that can't be read, in part or at all.
 import json
 import test_tabs { BrowserTab, css, open_blank_tab }
-import ./helpers { choose_town, lamps, make_turns, open_muted, tally, total }
+import ./helpers { choose_town, lamps, make_turns, open_muted, tally, total, turn_count }
 import ./rules/progress { Progress }
 
 with test_tabs
@@ -40,10 +40,10 @@ test "one unreadable turn costs only that town's game, and the player is told" {
   expect warning(tab) == partly_lost and lamps_on_map(tab) == "321"
   make_turns(tab, "B>")
   tab.reload()
-  expect tally(tab)[1] == "2" and warning(tab) == "" and lamps_on_map(tab) == "321"
+  expect turn_count(tab) == 2 and warning(tab) == "" and lamps_on_map(tab) == "321"
   expect tab.stored(:local, "progress.unread") == save
   tab.visit("/?town=3")
-  expect tally(tab)[1] == "0"
+  expect turn_count(tab) == 0
 }
 
 test "four lamps in one town cost no other town its lamps" {
@@ -139,7 +139,7 @@ test "the same goes for damage that's done while the page is open, whether or no
 test "a page that's open keeps the game that it had read before the damage" {
   tab = open_with(save_with(0, "2"))
   tab.store(:local, "progress", each("[", save_with(2, "[2]")))
-  expect tally(tab)[1] == "1" and lamps_on_map(tab) == "310" and warning(tab) == partly_lost
+  expect turn_count(tab) == 1 and lamps_on_map(tab) == "310" and warning(tab) == partly_lost
 }
 
 test "a list of games that isn't a list costs neither the lamps nor the last town" {
@@ -157,11 +157,11 @@ test "the good entries of a damaged save outlast a spell of full storage" {
   choose_town(tab, "Doorstep")
   choose_town(tab, "Three Sisters")
   tab.click("Undo")
-  expect tally(tab)[1] == "2" and lamps_on_map(tab) == "310"
+  expect turn_count(tab) == 2 and lamps_on_map(tab) == "310"
   tab.set_storage_full(false)
   make_turns(tab, "A>")
   tab.reload()
-  expect tally(tab)[1] == "3" and lamps_on_map(tab) == "310" and warning(tab) == ""
+  expect turn_count(tab) == 3 and lamps_on_map(tab) == "310" and warning(tab) == ""
   expect tab.stored(:local, "progress.unread") == save
 }
 

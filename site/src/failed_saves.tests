@@ -1,6 +1,8 @@
 // What becomes of a save that there was no room for.
 import test_tabs { open_tab }
-import ./helpers { choose_town, lamps, make_turns, open_muted, tally, total, warns_of_failure }
+import ./helpers {
+  choose_town, lamps, make_turns, open_muted, tally, total, turn_count, warns_of_failure,
+}
 
 with test_tabs
 
@@ -64,11 +66,11 @@ test "of two games in one town, the later save's stands, with the best lamps" {
   make_turns(tab, "B<")
   tab.set_storage_full(false)
   make_turns(other, "B> A>")
-  expect tally(tab)[1] == "1" and lamps(tab) == "3 of 3 lamps"
+  expect turn_count(tab) == 1 and lamps(tab) == "3 of 3 lamps"
   make_turns(tab, "B< B<")
-  expect tally(other)[1] == "3" and lamps(other) == "3 of 3 lamps"
+  expect turn_count(other) == 3 and lamps(other) == "3 of 3 lamps"
   other.click("Undo")
-  expect tally(tab)[1] == "2"
+  expect turn_count(tab) == 2
 }
 
 test "a visit that couldn't be saved doesn't replace a game that's been played there since" {
@@ -79,8 +81,8 @@ test "a visit that couldn't be saved doesn't replace a game that's been played t
   tab.press("r")
   tab.set_storage_full(false)
   make_turns(other, "A< B>")
-  expect tally(tab)[1] == "2"
+  expect turn_count(tab) == 2
   choose_town(tab, "Doorstep")
   other.reload()
-  expect tally(tab)[1] == "1" and tally(other)[1] == "2"
+  expect turn_count(tab) == 1 and turn_count(other) == 2
 }

@@ -32,6 +32,18 @@ pub fn angles(tab: BrowserTab) -> List<F64> {
 // The numbers of open tunnels, of turns made and of the fewest turns that seal the town.
 pub fn tally(tab: BrowserTab) -> List<Text> { tab.texts(css(".tally dd")) }
 
+pub fn open_tunnels(tab: BrowserTab) -> Text { tally(tab)[0] }
+
+pub fn turn_count(tab: BrowserTab) -> Int { number_in(tally(tab)[1]) }
+
+pub fn fewest_turns(tab: BrowserTab) -> Int { number_in(tally(tab)[2]) }
+
+fn number_in(text: Str) -> Int {
+  number = text.to_int() else panic("{text} isn't a number")
+  expect text == "{number}"
+  number
+}
+
 // The sides that a stone's scoops face, found from the outline that's drawn.
 pub fn scoops(tab: BrowserTab, stone: Int) -> List<Side> {
   scoops_in(tab, ".millstone:nth-child({stone + 1}) .face")

@@ -1,8 +1,9 @@
 // Whole games, judged only by what the page draws and says.
 import random
-import test_tabs { BoundingBox, BrowserTab, css, open_blank_tab, open_tab, wait }
+import test_tabs { BrowserTab, css, open_blank_tab, open_tab, wait }
 import ./helpers {
-  is_inside, angles, lamps, make_turns, message, open_muted, position, scoops, tally,
+  angles, fewest_turns, is_inside, lamps, make_turns, message, open_muted, open_tunnels, position,
+  scoops, turn_count,
 }
 import ./rules/atlas { river }
 import ./rules/sides { Side }
@@ -84,8 +85,8 @@ test "hints alone seal a town, in the number of turns that it gives as the fewes
   set_time_limit(3m)
   town = if each(false, true) { river(each(1..=8)) } else { each(1..=20) }
   tab = open_muted(town)
-  fewest = tally(tab)[2]
-  expect "{follow_hints(tab)}" == fewest and tally(tab)[1] == fewest
+  fewest = fewest_turns(tab)
+  expect follow_hints(tab) == fewest and turn_count(tab) == fewest
   expect lamps(tab) == "1 of 3 lamps"
 }
 
@@ -111,7 +112,7 @@ test "in aimless play, the marks and tunnels agree with the stones, and hints st
     make_turns(tab, letter(stone) + if notches == 1 { ">" } else { "<" })
     expect placements(tab, ".blocker") == blockers.map(blocker => axles[blocker])
     expect position(tab) == expected
-    expect tally(tab)[0].starts_with("{count_open_mouths(tab, axles)} of ")
+    expect open_tunnels(tab).starts_with("{count_open_mouths(tab, axles)} of ")
     for other, angle in angles(tab) { expect angle == 0.0 or moving.any(it => it.0 == other) }
   }
 

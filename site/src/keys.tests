@@ -1,7 +1,7 @@
 // Keys that are held down, or pressed once too often.
 import test_tabs { BrowserTab, css, wait }
 import ./commands
-import ./helpers { lamps, make_turns, open_muted, tally }
+import ./helpers { lamps, make_turns, open_muted, tally, turn_count }
 
 with test_tabs
 
@@ -16,9 +16,9 @@ test "a held U undoes once, and each quick press counts" {
   make_turns(tab, "A< B> B>")
   tab.press("r")
   hold(tab, "u")
-  expect tally(tab)[1] == "3"
+  expect turn_count(tab) == 3
   for _ in 0..2 { tab.press("u") }
-  expect tally(tab)[1] == "1"
+  expect turn_count(tab) == 1
 }
 
 // Two towns are sealed, so that Undo, Next and the sound's switch could all act more than once.
@@ -51,14 +51,14 @@ test "a key that's held on Undo undoes once, and each quick press or click count
   key = each("enter", "space")
   tab.focus("Undo")
   expect_to_act_once(tab, key)
-  expect tally(tab)[1] == "3"
+  expect turn_count(tab) == 3
   if each(true, false) {
     tab.double_click("Undo")
   } else {
     for _ in 0..2 { tab.press(key) }
   }
 
-  expect tally(tab)[1] == "1"
+  expect turn_count(tab) == 1
 }
 
 test "Enter or Space on Next, twice or held, takes no hint in the next town" {
@@ -74,7 +74,7 @@ test "Enter or Space on Next, twice or held, takes no hint in the next town" {
   }
 
   expect tab.has_text(css("h2"), "Three Sisters")
-  expect tally(tab)[1] == "0" and tab.count(css(".hint")) == 0
+  expect turn_count(tab) == 0 and tab.count(css(".hint")) == 0
   make_turns(tab, "A< B> B> C>")
   expect lamps(tab) == "3 of 3 lamps"
 }
@@ -114,7 +114,7 @@ test "an Enter that's held on the map turns no stone in the town that it opens" 
   hold(tab, "enter")
   expect tally(tab) == ["3 of 3", "0", "4"] and tab.is_focused("Stone A")
   tab.press("enter")
-  expect tally(tab)[1] == "1"
+  expect turn_count(tab) == 1
 }
 
 test "an Enter that's held on How to play's Close turns no stone" {
@@ -123,9 +123,9 @@ test "an Enter that's held on How to play's Close turns no stone" {
   tab.press("?")
   expect tab.is_focused("Close")
   hold(tab, "enter")
-  expect tally(tab)[1] == "1"
+  expect turn_count(tab) == 1
   make_turns(tab, "A>")
-  expect tally(tab)[1] == "2" and lamps(tab) == "3 of 3 lamps"
+  expect turn_count(tab) == 2 and lamps(tab) == "3 of 3 lamps"
 }
 
 // It leaves out the tooltips, which any key closes.
@@ -160,7 +160,7 @@ test "a key that's held on a stone turns it at each repeat, but not in the next 
   tab = open_muted(1)
   tab.focus("Stone B")
   hold(tab, key)
-  expect tally(tab)[1] == "7"
+  expect turn_count(tab) == 7
   tab.press("r")
   make_turns(tab, "B>")
   tab.focus("Stone A")

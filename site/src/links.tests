@@ -1,6 +1,6 @@
 // Opening the page by a link to a town, or to one that doesn't exist.
 import test_tabs { BrowserTab, css, open_blank_tab, open_tab }
-import ./helpers { choose_town, lamps, make_turns, message, open_muted, tally, total }
+import ./helpers { choose_town, lamps, make_turns, message, open_muted, tally, total, turn_count }
 import ./rules/atlas { river }
 
 with test_tabs
@@ -39,7 +39,7 @@ test "a link keeps its town's game, its hint and the game that was put aside" {
   for button in ["Restart", "Hint"] { tab.click(button) }
   make_turns(tab, "C<")
   for link in ["2", "r1"] { tab.visit("/?town={link}") }
-  expect tally(tab)[1] == "1"
+  expect turn_count(tab) == 1
   for _ in 0..2 { tab.click("Undo") }
   make_turns(tab, "B< A>")
   expect lamps(tab) == "1 of 3 lamps"

@@ -4,8 +4,8 @@
 import random
 import test_tabs { BrowserTab, css, open_tab, wait }
 import ./helpers {
-  choose_town, lamps, make_turns, open_muted, position, position_of_handles, spelled, tally,
-  warns_of_failure,
+  choose_town, fewest_turns, lamps, make_turns, open_muted, position, position_of_handles, spelled,
+  turn_count, warns_of_failure,
 }
 import ./rules/atlas
 import ./rules/board { Board, Turn }
@@ -198,7 +198,7 @@ fn expect_agreement(tab: BrowserTab, model: Model) {
   play = record.play
   shown = if model.front.may_be_rolling { position_of_handles(tab) } else { position(tab) }
   expect shown == board.stones.map(stone => stone.scoops.list())
-  expect tally(tab)[1..] == ["{play.turns.size}", "{model.town().fewest}"]
+  expect turn_count(tab) == play.turns.size and fewest_turns(tab) == model.town().fewest
   expect lamps(tab) == "{record.lamps} of 3 lamps"
   expect tab.count(css(".rooms.lit")) == if board.is_sealed() { 1 } else { 0 }
   expect warns_of_failure(tab) == model.front.is_warning

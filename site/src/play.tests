@@ -1,7 +1,7 @@
 import json
 import test_tabs { css, open_blank_tab, open_tab }
 import ./helpers {
-  choose_town, lamps, make_turns, message, open_muted, position, scoops, spelled, tally,
+  choose_town, lamps, make_turns, message, open_muted, position, scoops, spelled, tally, turn_count,
 }
 import ./rules/progress { Progress }
 
@@ -48,10 +48,10 @@ test "a long game comes back whole, after a reload and after a visit to another 
   make_turns(tab, spelled(solution[..49]))
   left = position(tab)
   tab.reload()
-  expect position(tab) == left and tally(tab)[1] == "49"
+  expect position(tab) == left and turn_count(tab) == 49
   choose_town(tab, "Doorstep")
   choose_town(tab, "Deep Well")
-  expect position(tab) == left and tally(tab)[1] == "49"
+  expect position(tab) == left and turn_count(tab) == 49
   make_turns(tab, spelled(solution[49..]))
   expect lamps(tab) == "3 of 3 lamps"
 }
@@ -75,13 +75,13 @@ test "Undo takes back a Restart, even after another turn is made" {
   make_turns(tab, "B< B<")
   tab.click("Restart")
   tab.click("Undo")
-  expect scoops(tab, 1) == [:north] and tally(tab)[1] == "2"
+  expect scoops(tab, 1) == [:north] and turn_count(tab) == 2
   tab.click("Restart")
   make_turns(tab, "B>")
   tab.click("Undo")
-  expect scoops(tab, 1) == [:south] and tally(tab)[1] == "0"
+  expect scoops(tab, 1) == [:south] and turn_count(tab) == 0
   tab.click("Undo")
-  expect scoops(tab, 1) == [:north] and tally(tab)[1] == "2"
+  expect scoops(tab, 1) == [:north] and turn_count(tab) == 2
 }
 
 test "a hint that's taken after a Restart still counts when the Restart is undone" {
@@ -125,7 +125,7 @@ test "a Restart can still be undone after the map is closed by choosing the same
   tab.click("Restart")
   choose_town(tab, "Doorstep")
   tab.press("u")
-  expect tally(tab)[1] == "2"
+  expect turn_count(tab) == 2
 }
 
 test "a Restart can't be undone into another town" {
@@ -167,7 +167,7 @@ test "two tabs keep each other's lamps" {
   second.visit("/?town=1")
   expect lamps(second) == "3 of 3 lamps"
   first.click("Next")
-  expect tally(first)[1] == "1"
+  expect turn_count(first) == 1
 }
 
 test "a worse game in another tab can't take a town's lamps away" {
@@ -187,7 +187,7 @@ test "a tab that was left open doesn't erase a game that's been played in anothe
   make_turns(busy, "A< B> B>")
   idle.click("Hint")
   busy.reload()
-  expect tally(busy)[1] == "3"
+  expect turn_count(busy) == 3
   expect message(idle) == "Turn C clockwise. The shortest way from here takes 1 turn."
 }
 
@@ -213,7 +213,7 @@ test "turns that there was no room to save stay on the screen when another tab s
   make_turns(full, "A< B>")
   full.set_storage_full(false)
   make_turns(other, "B>")
-  expect tally(full)[1] == "2"
+  expect turn_count(full) == 2
 }
 
 test "a hint stays on the screen while another tab plays another town" {

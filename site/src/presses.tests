@@ -1,6 +1,6 @@
 // Presses that weren't made on what they come to land on.
 import test_tabs { css, wait }
-import ./helpers { drag_round, make_turns, open_muted, point, tally }
+import ./helpers { drag_round, make_turns, open_muted, point, turn_count }
 
 with test_tabs
 
@@ -20,8 +20,8 @@ test "a press that began in the last town does nothing to the next" {
   }
 
   tab.pointer_up()
-  expect tab.has_text(css("h2"), "Three Sisters") and tally(tab)[1] == "1"
+  expect tab.has_text(css("h2"), "Three Sisters") and turn_count(tab) == 1
   drag_round(tab, "Stone B", 90.0)
   tab.pointer_up()
-  expect tally(tab)[1] == "2"
+  expect turn_count(tab) == 2
 }

@@ -1,6 +1,8 @@
 // The game that Restart puts aside, and Undo brings back.
 import test_tabs { open_tab }
-import ./helpers { choose_town, lamps, make_turns, message, open_muted, position, spelled, tally }
+import ./helpers {
+  choose_town, lamps, make_turns, message, open_muted, position, spelled, turn_count,
+}
 import ./rules/atlas
 
 with test_tabs
@@ -15,7 +17,7 @@ test "a long game outlasts a stray Restart, a stray turn and a reload" {
   make_turns(tab, spelled(solution[..1]))
   tab.reload()
   for _ in 0..2 { tab.click("Undo") }
-  expect position(tab) == left and tally(tab)[1] == "49"
+  expect position(tab) == left and turn_count(tab) == 49
   make_turns(tab, spelled(solution[49..]))
   expect lamps(tab) == "3 of 3 lamps"
 }
@@ -29,7 +31,7 @@ test "a game stays aside in its own town, and the panel says when it's back" {
   expect tab.is_disabled("Undo")
   choose_town(tab, "Three Sisters")
   tab.click("Undo")
-  expect tally(tab)[1] == "3" and message(tab) == "The earlier game is back."
+  expect turn_count(tab) == 3 and message(tab) == "The earlier game is back."
   make_turns(tab, "C>")
   expect message(tab) == "Sealed in 4 turns, the fewest there can be. Sleep well."
   expect lamps(tab) == "3 of 3 lamps"
@@ -44,9 +46,9 @@ test "Undo takes back the new attempt first, whose hint counts against the old g
   if takes_hint { tab.click("Hint") }
   tab.reload()
   tab.click("Undo")
-  expect tally(tab)[1] == "0"
+  expect turn_count(tab) == 0
   tab.click("Undo")
-  expect tally(tab)[1] == "3"
+  expect turn_count(tab) == 3
   make_turns(tab, "C>")
   expect lamps(tab) == if takes_hint { "1 of 3 lamps" } else { "3 of 3 lamps" }
 }
@@ -57,7 +59,7 @@ test "the old game is dropped when the new attempt seals the town" {
   tab.click("Restart")
   make_turns(tab, "B> A>")
   for _ in 0..2 { tab.click("Undo") }
-  expect tally(tab)[1] == "0" and tab.is_disabled("Undo")
+  expect turn_count(tab) == 0 and tab.is_disabled("Undo")
 }
 
 test "only a game of at least one turn takes the old game's place" {
@@ -67,9 +69,9 @@ test "only a game of at least one turn takes the old game's place" {
   make_turns(tab, "A>")
   for _ in 0..2 { tab.press("r") }
   tab.click("Undo")
-  expect tally(tab)[1] == "1"
+  expect turn_count(tab) == 1
   tab.click("Undo")
-  expect tally(tab)[1] == "0" and tab.is_disabled("Undo")
+  expect turn_count(tab) == 0 and tab.is_disabled("Undo")
 }
 
 test "a sealed game comes back in another tab, with its own hint" {
@@ -80,7 +82,7 @@ test "a sealed game comes back in another tab, with its own hint" {
   second.click("Undo")
   expect message(second)
     == "The earlier game is back. Sealed in 2 turns. Do it without a hint to earn a second lamp."
-  expect tally(first)[1] == "2"
+  expect turn_count(first) == 2
 }
 
 test "a game that there was no room to put aside still comes back, even after another tab saves" {
@@ -96,5 +98,5 @@ test "a game that there was no room to put aside still comes back, even after an
   }
 
   for _ in 0..2 { full.click("Undo") }
-  expect tally(full)[1] == "3"
+  expect turn_count(full) == 3
 }

@@ -1,6 +1,6 @@
 // The river towns as places: their links, their saves, and the way from one to the next.
 import test_tabs { BrowserTab, css, open_blank_tab, open_tab }
-import ./helpers { lamps, make_turns, open_muted, position, spelled, tally }
+import ./helpers { lamps, make_turns, open_muted, position, spelled, tally, turn_count }
 import ./rules/atlas { river }
 
 with test_tabs
@@ -14,9 +14,9 @@ test "a river town has its own game, put-aside game and lamps, which count in th
   make_turns(tab, "C> A> D>")
   tab.click("Restart")
   tab.visit("/")
-  expect heading(tab) == "Town R1" and tally(tab)[1] == "0"
+  expect heading(tab) == "Town R1" and turn_count(tab) == 0
   tab.click("Undo")
-  expect tally(tab)[1] == "3"
+  expect turn_count(tab) == 3
   make_turns(tab, "B< A>")
   expect lamps(tab) == "3 of 3 lamps"
   tab.click("Towns")
@@ -37,8 +37,8 @@ test "Next leads from town 18 to R1, on through the river towns, and from the la
 test "two tabs in a river town show the same game, and leave the town of that number alone" {
   (first, second, plain) = (open_muted(river(2)), open_tab("/?town=r2"), open_tab("/?town=2"))
   make_turns(first, "A> D> A>")
-  expect tally(second)[1] == "3" and position(second) == position(first)
-  expect tally(plain)[1] == "0"
+  expect turn_count(second) == 3 and position(second) == position(first)
+  expect turn_count(plain) == 0
 }
 
 // It's written out, so that a change to the river towns' ids can't go unnoticed.
@@ -49,7 +49,7 @@ test "a river town's damaged entry costs only itself, as does one for a river to
   save = `{"town":1000000001,"attempts":` + attempts + `,"lamps":[[1000000001,2],` + junk + "]}"
   tab.store(:local, "progress", save)
   tab.visit("/")
-  expect heading(tab) == "Town R1" and tally(tab)[1] == "1" and lamps(tab) == "2 of 3 lamps"
+  expect heading(tab) == "Town R1" and turn_count(tab) == 1 and lamps(tab) == "2 of 3 lamps"
   expect tab.has_text(css(".damage"), "Some saved progress couldn't be read")
   tab.click("Towns")
   expect tab.texts(css(".total")) == ["2 lamps lit"]

@@ -1,8 +1,8 @@
 // The stones roll back to their start on Restart.
 import test_tabs { BrowserTab, css, open_blank_tab, open_tab, wait }
 import ./helpers {
-  angles, choose_town, drag_round, lamps, make_turns, message, open_muted, position, scoops,
-  spelled, tally,
+  angles, choose_town, drag_round, lamps, make_turns, message, open_muted, open_tunnels, position,
+  scoops, spelled, turn_count,
 }
 import ./rules/atlas { river }
 
@@ -43,13 +43,13 @@ fn movers(seen: [List<F64>]) -> List<Int> {
 test "one turn rolls back the way that it came, and Undo brings the game back with a jump" {
   tab = after_turns(1, "B>")
   tab.click("Restart")
-  expect tally(tab)[1] == "0" and scoops(tab, 1) == [:south] and angles(tab) == [0.0, 90.0]
+  expect turn_count(tab) == 0 and scoops(tab, 1) == [:south] and angles(tab) == [0.0, 90.0]
   seen = watch(tab)
   expect 90.0 > seen[2][1] > seen[5][1] > 10.0 and movers(seen) == [1]
   for i in 1..seen.size { expect seen[i - 1][1] >= seen[i][1] >= 0.0 }
-  expect is_at_start(tab, 1) and tally(tab)[1] == "0"
+  expect is_at_start(tab, 1) and turn_count(tab) == 0
   tab.click("Undo")
-  expect tally(tab)[1] == "1" and scoops(tab, 1) == [:west] and is_still(tab)
+  expect turn_count(tab) == 1 and scoops(tab, 1) == [:west] and is_still(tab)
   make_turns(tab, "A>")
   expect lamps(tab) == "3 of 3 lamps"
 }
@@ -81,7 +81,7 @@ test "the longest town rolls back in time, however few frames there are" {
   if frames > 0 { tab.set_frame_rate(frames) }
   tab.click("Restart")
   if frames == 0 { tab.hide() }
-  expect tally(tab)[1] == "0" and tab.count(css(".rooms.lit")) == 0
+  expect turn_count(tab) == 0 and tab.count(css(".rooms.lit")) == 0
   wait(250ms)
   expect not is_at_start(tab, 18)
   wait(1250ms)
@@ -99,7 +99,7 @@ test "a stone that's still rolling, or is being dragged, rolls back from where i
   expect scoops(tab, 1) == [:south] and angles(tab) == [0.0, from_start] and from_start != 90.0
   if is_dragged { tab.pointer_up() }
   wait(1500ms)
-  expect is_at_start(tab, 1) and tally(tab)[1] == "0"
+  expect is_at_start(tab, 1) and turn_count(tab) == 0
 }
 
 test "nothing rolls if the stones already stand as they began" {
@@ -111,7 +111,7 @@ test "nothing rolls if the stones already stand as they began" {
   tab.click("Restart")
   expect is_at_start(tab, 1) and movers(watch(tab)) == []
   tab.click("Undo")
-  expect tally(tab)[1] == "2"
+  expect turn_count(tab) == 2
 }
 
 test "with reduced motion the stones jump, and the lamps are kept" {
@@ -121,7 +121,7 @@ test "with reduced motion the stones jump, and the lamps are kept" {
   make_turns(tab, "C> A> D> B< D>")
   tab.click("Restart")
   expect is_at_start(tab, river(1))
-  expect tally(tab)[0] == "3 of 3" and lamps(tab) == "3 of 3 lamps"
+  expect open_tunnels(tab) == "3 of 3" and lamps(tab) == "3 of 3 lamps"
 }
 
 test "the stones jump in another tab, and the roll saves nothing more" {
@@ -146,11 +146,11 @@ fn mid_roll(town: Int, turns: Str) -> BrowserTab {
 test "a turn ends the roll, and is made from the start" {
   tab = mid_roll(1, "B>")
   make_turns(tab, "B>")
-  expect tally(tab)[1] == "1" and scoops(tab, 1) == [:west] and -90.0 <= angles(tab)[1] < -85.0
+  expect turn_count(tab) == 1 and scoops(tab, 1) == [:west] and -90.0 <= angles(tab)[1] < -85.0
   wait(1500ms)
   expect scoops(tab, 1) == [:west] and is_still(tab)
   make_turns(tab, "A>")
-  expect tally(tab)[1] == "2" and lamps(tab) == "3 of 3 lamps"
+  expect turn_count(tab) == 2 and lamps(tab) == "3 of 3 lamps"
 }
 
 test "a hint ends the roll, and is for the start" {
@@ -163,7 +163,7 @@ test "a hint ends the roll, and is for the start" {
 test "a turn that's blocked at the start ends the roll, and is refused" {
   tab = mid_roll(river(1), "C>")
   make_turns(tab, "A>")
-  expect scoops(tab, 2) == [:north, :south, :west] and tally(tab)[1] == "0"
+  expect scoops(tab, 2) == [:north, :south, :west] and turn_count(tab) == 0
 
   // Only the pair that was refused moves, as it rattles.
   expect movers(watch(tab)) == [0, 3] and is_at_start(tab, river(1))
@@ -177,7 +177,7 @@ test "a reload, a second Restart or Undo ends the roll, and the old game is kept
   if step == "reload" { tab.reload() } else if step == "r" { tab.press("r") }
   expect step == "" or (is_at_start(tab, river(1)) and movers(watch(tab)) == [])
   tab.click("Undo")
-  expect tally(tab)[1] == "1" and scoops(tab, 2) == [:north, :east, :west]
+  expect turn_count(tab) == 1 and scoops(tab, 2) == [:north, :east, :west]
   expect is_still(tab) and movers(watch(tab)) == []
 }
 
@@ -188,7 +188,7 @@ test "a drag ends the roll, and is made from the start" {
   expect angles(tab)[0] == 0.0 and (angles(tab)[1] + 80.0).abs() < 3.0
   tab.pointer_up()
   wait(1500ms)
-  expect scoops(tab, 1) == [:east] and is_still(tab) and tally(tab)[1] == "1"
+  expect scoops(tab, 1) == [:east] and is_still(tab) and turn_count(tab) == 1
 }
 
 test "going to another town ends the roll" {

@@ -2,7 +2,8 @@
 // and E.
 import test_tabs { BrowserTab, css, wait }
 import ./helpers {
-  angles, drag_round, lamps, make_turns, message, open_muted, point, position, scoops, tally,
+  angles, drag_round, fewest_turns, lamps, make_turns, message, open_muted, point, position, scoops,
+  tally, turn_count,
 }
 import ./rules/atlas { river }
 import ./words { letter }
@@ -41,7 +42,7 @@ test "a pair is refused for a stone that blocks either, and can itself block ano
   make_turns(tab, "B>")
   expect marked(tab, "blocker") == ["A", "D"]
   expect message(tab) == "Stone B won't turn. A and D have solid rock in its way."
-  expect tally(tab)[1] == "0" and position(tab) == start
+  expect turn_count(tab) == 0 and position(tab) == start
 }
 
 test "either end of a straight rope turns both stones, and one Undo takes both back" {
@@ -49,10 +50,10 @@ test "either end of a straight rope turns both stones, and one Undo takes both b
   make_turns(tab, "C>")
   before = position(tab)
   make_turns(tab, each("A>", "D>"))
-  expect tally(tab)[1] == "2"
+  expect turn_count(tab) == 2
   expect scoops(tab, 0) == [:north, :east, :west] and scoops(tab, 3) == [:north, :west]
   tab.click("Undo")
-  expect position(tab) == before and tally(tab)[1] == "1"
+  expect position(tab) == before and turn_count(tab) == 1
 }
 
 test "lamps count a pair's turn once" {
@@ -73,7 +74,7 @@ test "a dragged stone takes its partner along, and the pair stops at a sealing n
   }
 
   tab.pointer_up()
-  expect tally(tab)[1] == "3"
+  expect turn_count(tab) == 3
   make_turns(tab, "B<")
   drag_round(tab, "Stone D", 180.0)
   tab.pointer_up()
@@ -88,12 +89,12 @@ test "dragging a blocked pair only rattles both" {
   drag_round(tab, each("Stone A", "Stone D"), 90.0)
   expect angles(tab) == [2.0, 0.0, 0.0, 2.0] and marked(tab, "blocker") == ["C"]
   tab.pointer_up()
-  expect tally(tab)[1] == "0"
+  expect turn_count(tab) == 0
 }
 
 test "a stone that blocks both of a pair is named once, and a crossed rope turns them opposite ways" {
   tab = open_muted(river(2))
-  expect tally(tab)[2] == "8"
+  expect fewest_turns(tab) == 8
   make_turns(tab, "C>")
   expect marked(tab, "blocker") == ["B", "D"] and tab.count(css(".cross")) == 3
   expect message(tab) == "C and E are roped, and won't turn. B and D have solid rock in their way."

@@ -1,5 +1,5 @@
 import test_tabs { BrowserTab, css, open_blank_tab, open_tab, wait }
-import ./helpers { is_inside, make_turns, open_muted, position, tally }
+import ./helpers { fewest_turns, is_inside, make_turns, open_muted, position, tally }
 
 with test_tabs
 
@@ -89,7 +89,7 @@ test "river towns and plain ones are dug and listed apart, and are the same for 
   tab.click("Towns")
   tab.click("Dig a new town")
   expect tab.has_text(css("h2"), "Juniper Cellar") and tab.texts(css("h2 small")) == ["Town 19"]
-  expect tally(tab)[2] == "15" and tab.count(css(".rope")) == 0
+  expect fewest_turns(tab) == 15 and tab.count(css(".rope")) == 0
   tab.click("Towns")
   expect tab.texts(css(".towns:nth-of-type(5) small")) == ["R7", "R8"]
   expect tab.texts(css(".towns:nth-of-type(6) small")) == ["19"]

@@ -1,5 +1,5 @@
 import test_tabs { BrowserTab, css, open_blank_tab, wait }
-import ./helpers { choose_town, make_turns, tally }
+import ./helpers { choose_town, make_turns, turn_count }
 
 with test_tabs
 
@@ -20,7 +20,7 @@ test "on a phone with full storage, Undo can be pressed without dismissing the n
   expect tab.is_visible(unsaved)
   expect not tab.bounding_box("Dismiss").overlaps(tab.bounding_box(css(".buttons")))
   tab.click("Undo")
-  expect tally(tab)[1] == "0"
+  expect turn_count(tab) == 0
 }
 
 test "no warning covers a button, a stone or the panel, alone or beside the other" {

@@ -1,6 +1,8 @@
 // These play the first town, in which B is free, and blocks A until its scoop faces west.
 import test_tabs { BrowserTab, css, open_blank_tab, open_tab, wait }
-import ../helpers { angles, drag_round, lamps, make_turns, on_face, point, scoops, tally }
+import ../helpers {
+  angles, drag_round, lamps, make_turns, on_face, point, scoops, tally, turn_count,
+}
 import ../rules/sides { Sides }
 import ./shapes { Point }
 
@@ -40,16 +42,16 @@ test "a click turns a stone the way of the arrow on that side" {
   expect scoops(tab, 1) == [:east]
   click_at(tab, "Stone B", 90.0)
   click_at(tab, "Stone B", 90.0)
-  expect scoops(tab, 1) == [:west] and tally(tab)[1] == "3"
+  expect scoops(tab, 1) == [:west] and turn_count(tab) == 3
 }
 
 test "a dragged stone follows the pointer, and turns by whole notches when it's let go" {
   tab = open_tab("/")
   drag_round(tab, "Stone B", -165.0)
-  expect (angles(tab)[1] + 165.0).abs() < 3.0 and tally(tab)[1] == "0"
+  expect (angles(tab)[1] + 165.0).abs() < 3.0 and turn_count(tab) == 0
   tab.pointer_up()
   wait(1s)
-  expect scoops(tab, 1) == [:north] and angles(tab) == [0.0, 0.0] and tally(tab)[1] == "2"
+  expect scoops(tab, 1) == [:north] and angles(tab) == [0.0, 0.0] and turn_count(tab) == 2
   click_at(tab, "Stone B", 90.0)
   expect scoops(tab, 1) == [:east]
 }
@@ -59,7 +61,7 @@ test "a stone that's dragged back to where it was doesn't turn" {
   drag_round(tab, "Stone B", 100.0)
   point(tab, "Stone B", 5.0)
   tab.pointer_up()
-  expect scoops(tab, 1) == [:south] and tally(tab)[1] == "0"
+  expect scoops(tab, 1) == [:south] and turn_count(tab) == 0
 }
 
 test "dragging a blocked stone shows the blocker, and only rattles it" {
@@ -67,7 +69,7 @@ test "dragging a blocked stone shows the blocker, and only rattles it" {
   drag_round(tab, "Stone A", 90.0)
   expect angles(tab) == [2.0, 0.0] and tab.count(css(".blocker")) == 1
   tab.pointer_up()
-  expect scoops(tab, 0) == [:east, :west] and tally(tab)[1] == "0"
+  expect scoops(tab, 0) == [:east, :west] and turn_count(tab) == 0
 }
 
 test "Escape gives up a drag" {
@@ -77,7 +79,7 @@ test "Escape gives up a drag" {
   point(tab, "Stone B", 120.0)
   tab.pointer_up()
   wait(1s)
-  expect scoops(tab, 1) == [:south] and angles(tab) == [0.0, 0.0] and tally(tab)[1] == "0"
+  expect scoops(tab, 1) == [:south] and angles(tab) == [0.0, 0.0] and turn_count(tab) == 0
 }
 
 // The browser's menu takes the pointer, and the page never hears that the button was let go.
@@ -87,7 +89,7 @@ test "a drag that's cut off by the browser's menu lets the stone go" {
   tab.fire_event("Stone B", "lostpointercapture")
   point(tab, "Stone B", 140.0)
   wait(1s)
-  expect angles(tab) == [0.0, 0.0] and tally(tab)[1] == "0"
+  expect angles(tab) == [0.0, 0.0] and turn_count(tab) == 0
 }
 
 test "a drag that's carried past the sealing notch stops there" {
@@ -131,7 +133,7 @@ test "two fingers can't turn two neighbors at once" {
 test "a tap on a small stone turns it, though the finger slips a little" {
   tab = open_phone(town: 17)
   touch_and_slip(tab, "Stone B", Point { x: 6.0, y: 0.0 })
-  expect tally(tab)[1] == "1"
+  expect turn_count(tab) == 1
 }
 
 test "on a stone of any size, a slip in any direction is a tap, and a longer slide is a drag" {
@@ -140,12 +142,12 @@ test "on a stone of any size, a slip in any direction is a tap, and a longer sli
   clockwise = Sides.of(scoops(tab, 1)).turned(:clockwise).list()
   for bearing in 0..360 by 45 {
     touch_and_slip(tab, "Stone B", shapes.polar(14.0, F64(bearing)))
-    expect scoops(tab, 1) == clockwise and tally(tab)[1] == "1"
+    expect scoops(tab, 1) == clockwise and turn_count(tab) == 1
     tab.press("u")
     wait(1s)
   }
 
   touch_and_slip(tab, "Stone B", Point { x: 0.0, y: -20.0 })
   expect Sides.of(scoops(tab, 1)).turned(:clockwise).turned(:clockwise).list() == clockwise
-  expect tally(tab)[1] == "1"
+  expect turn_count(tab) == 1
 }
