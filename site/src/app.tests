@@ -1,5 +1,5 @@
-import test_tabs { css, open_blank_tab, open_tab, wait }
-import ./helpers { angles, make_turns, open_muted, scoops, tally, turn_count }
+import test_tabs { css, open_tab, wait }
+import ./helpers { angles, make_turns, open_muted, open_page, scoops, tally, turn_count }
 
 with test_tabs
 
@@ -114,9 +114,7 @@ test "a stone rolls to its notch, and is there at once if another starts to turn
 }
 
 test "stones don't roll for someone who has asked for less motion" {
-  tab = open_blank_tab()
-  tab.set_reduced_motion(true)
-  tab.visit("/")
+  tab = open_page("/", reduces_motion: true)
   tab.press_in("Stone B", "right")
   expect angles(tab) == [0.0, 0.0] and turn_count(tab) == 1
 }

@@ -1,23 +1,13 @@
 // Saves that can't be read, in part or at all.
 import json
-import test_tabs { BrowserTab, css, open_blank_tab }
-import ./helpers { choose_town, lamps, make_turns, open_muted, tally, total, turn_count }
+import test_tabs { BrowserTab, css }
+import ./helpers {
+  all_lost_warning, choose_town, damage_warning, lamps, make_turns, open_muted, open_with,
+  partly_lost_warning, tally, total, turn_count,
+}
 import ./rules/progress { Progress }
 
 with test_tabs
-
-const partly_lost = "Some saved progress couldn't be read. The rest has been kept."
-const all_lost = "Your saved progress couldn't be read, so the game starts afresh."
-
-fn open_with(save: Str?, browser: Str = "tab") -> BrowserTab {
-  tab = open_blank_tab(browser: browser)
-  tab.store(:local, "sound", "false")
-  tab.store(:local, "progress", save)
-  tab.visit("/")
-  tab
-}
-
-fn warning(tab: BrowserTab) -> Text { tab.texts(css(".damage")).join("") }
 
 // The lamps that the map shows for the first three towns, as in "321".
 fn lamps_on_map(tab: BrowserTab) -> Text {
@@ -37,10 +27,10 @@ test "one unreadable turn costs only that town's game, and the player is told" {
     + `"lamps":[[1,3],[2,2],[3,1]]}`
   tab = open_with(save)
   expect tab.has_text(css("h2"), "Three Sisters") and tally(tab) == ["2 of 3", "1", "4"]
-  expect warning(tab) == partly_lost and lamps_on_map(tab) == "321"
+  expect damage_warning(tab) == partly_lost_warning and lamps_on_map(tab) == "321"
   make_turns(tab, "B>")
   tab.reload()
-  expect turn_count(tab) == 2 and warning(tab) == "" and lamps_on_map(tab) == "321"
+  expect turn_count(tab) == 2 and damage_warning(tab) == "" and lamps_on_map(tab) == "321"
   expect tab.stored(:local, "progress.unread") == save
   tab.visit("/?town=3")
   expect turn_count(tab) == 0
@@ -49,22 +39,22 @@ test "one unreadable turn costs only that town's game, and the player is told" {
 test "four lamps in one town cost no other town its lamps" {
   tab = open_with(`{"town":2,"attempts":[],"lamps":[[1,4],[2,3]]}`)
   expect tab.has_text(css("h2"), "Three Sisters") and lamps(tab) == "3 of 3 lamps"
-  expect warning(tab) == partly_lost and lamps_on_map(tab) == "030"
+  expect damage_warning(tab) == partly_lost_warning and lamps_on_map(tab) == "030"
 }
 
 test "a save that can't be split into entries starts afresh, and the player is told" {
   save = each("[", "", "7", "null", `{"town":2,"lamps":[[1,3]`)
   tab = open_with(save)
   expect tab.has_text(css("h2"), "Doorstep")
-  expect warning(tab) == all_lost and lamps_on_map(tab) == "000"
+  expect damage_warning(tab) == all_lost_warning and lamps_on_map(tab) == "000"
   choose_town(tab, "Three Sisters")
   tab.reload()
-  expect warning(tab) == "" and tab.stored(:local, "progress.unread") == save
+  expect damage_warning(tab) == "" and tab.stored(:local, "progress.unread") == save
 }
 
 test "a first visit has no warning, and nor has a good save from an earlier version" {
   old_save = `{"town":2,"attempts":[[2,{"turns":[],"is_hinted":true}]],"lamps":[[1,3]]}`
-  expect warning(open_with(if each(true, false) { old_save } else { none })) == ""
+  expect damage_warning(open_with(if each(true, false) { old_save } else { none })) == ""
 }
 
 // The last town, and then two each of games, games put aside and lamps.
@@ -106,7 +96,7 @@ fn expect_same_progress(damaged: BrowserTab, good: BrowserTab) {
   }
 
   expect stored_progress(damaged) == stored_progress(good)
-  expect damaged.stored(:local, kept_under) == text and warning(damaged) == ""
+  expect damaged.stored(:local, kept_under) == text and damage_warning(damaged) == ""
 }
 
 test "a save with any one entry damaged opens just as it would without that entry" {
@@ -114,7 +104,7 @@ test "a save with any one entry damaged opens just as it would without that entr
   at = each(0..good_entries.size)
   junk = each("null", "-1", `"x"`, "[2]", "[2,4]", "[0,3]", `[2,{"turns":[1],"turns":7}]`)
   (damaged, good) = (open_with(save_with(at, junk)), open_with(save_with(at, ""), browser: "good"))
-  expect warning(damaged) == partly_lost and warning(good) == ""
+  expect damage_warning(damaged) == partly_lost_warning and damage_warning(good) == ""
   expect_same_progress(damaged, good)
 }
 
@@ -132,20 +122,22 @@ test "the same goes for damage that's done while the page is open, whether or no
 
   damaged.store(:local, "progress", save_with(at, "[2]"), is_heard: is_heard)
   good.store(:local, "progress", save_with(at, ""), is_heard: is_heard)
-  if is_heard { expect warning(damaged) == partly_lost }
+  if is_heard { expect damage_warning(damaged) == partly_lost_warning }
   expect_same_progress(damaged, good)
 }
 
 test "a page that's open keeps the game that it had read before the damage" {
   tab = open_with(save_with(0, "2"))
   tab.store(:local, "progress", each("[", save_with(2, "[2]")))
-  expect turn_count(tab) == 1 and lamps_on_map(tab) == "310" and warning(tab) == partly_lost
+  expect turn_count(tab) == 1
+    and lamps_on_map(tab) == "310"
+    and damage_warning(tab) == partly_lost_warning
 }
 
 test "a list of games that isn't a list costs neither the lamps nor the last town" {
   tab = open_with(`{"town":2,"attempts":7,"put_aside":{},"lamps":[[2,3]]}`)
   expect tab.has_text(css("h2"), "Three Sisters") and lamps_on_map(tab) == "030"
-  expect warning(tab) == partly_lost
+  expect damage_warning(tab) == partly_lost_warning
 }
 
 test "the good entries of a damaged save outlast a spell of full storage" {
@@ -161,18 +153,18 @@ test "the good entries of a damaged save outlast a spell of full storage" {
   tab.set_storage_full(false)
   make_turns(tab, "A>")
   tab.reload()
-  expect turn_count(tab) == 3 and lamps_on_map(tab) == "310" and warning(tab) == ""
+  expect turn_count(tab) == 3 and lamps_on_map(tab) == "310" and damage_warning(tab) == ""
   expect tab.stored(:local, "progress.unread") == save
 }
 
 test "a misspelled name for the lamps is damage, and its text is kept" {
   save = `{"town":2,"attempts":[],"lampr":[[1,3],[2,3]]}`
   tab = open_with(save)
-  expect tab.has_text(css("h2"), "Three Sisters") and warning(tab) == partly_lost
+  expect tab.has_text(css("h2"), "Three Sisters") and damage_warning(tab) == partly_lost_warning
   make_turns(tab, "A<")
   expect tab.stored(:local, "progress.unread") == save
   good = open_with(save.replace("lampr", "lamps"), browser: "good")
-  expect warning(good) == "" and total(good) == "6 lamps lit"
+  expect damage_warning(good) == "" and total(good) == "6 lamps lit"
 }
 
 test "a misspelled name in one game costs just that game" {
@@ -183,7 +175,7 @@ test "a misspelled name in one game costs just that game" {
   save = (played.stored(:local, "progress") else "").replace(`[2,{"turns"`, `[2,{"turnr"`)
   played.close()
   tab = open_with(save)
-  expect warning(tab) == partly_lost and tally(tab) == ["3 of 3", "0", "4"]
+  expect damage_warning(tab) == partly_lost_warning and tally(tab) == ["3 of 3", "0", "4"]
   make_turns(tab, "A<")
   expect tab.stored(:local, "progress.unread") == save
   choose_town(tab, "Doorstep")
@@ -204,7 +196,7 @@ test "any name that the page never writes in a game or a put-aside game costs ju
   at = each(2, 4)
   entries = misnamings(good_entries[at])
   damaged = open_with(save_with(at, entries[each(0..entries.size)]))
-  expect warning(damaged) == partly_lost
+  expect damage_warning(damaged) == partly_lost_warning
   expect_same_progress(damaged, open_with(save_with(at, ""), browser: "good"))
 }
 
@@ -217,6 +209,6 @@ test "any such name at the top costs just what's under it" {
   _ = damaged.remove(name)
   _ = good.remove(name)
   tab = open_with(damaged.json())
-  expect warning(tab) == partly_lost
+  expect damage_warning(tab) == partly_lost_warning
   expect_same_progress(tab, open_with(good.json(), browser: "good"))
 }

@@ -1,16 +1,49 @@
-// Ways to play the page, and to read the drawing back.
-import test_tabs { BoundingBox, BrowserTab, css, open_tab }
+// Ways to open the page and play it, and to read back what it draws and says.
+import test_tabs { BoundingBox, BrowserTab, css, open_blank_tab, open_tab }
 import ./rules/atlas
 import ./rules/board { Turn }
 import ./rules/sides { Side }
 import ./scene/shapes { Point }
 import ./words { letter }
 
+// These are written out, so that a change to the page's words can't go unnoticed.
+pub const partly_lost_warning = "Some saved progress couldn't be read. The rest has been kept."
+pub const all_lost_warning = "Your saved progress couldn't be read, so the game starts afresh."
+pub const failure_warning = "Your changes couldn't be saved on this device."
+
+pub fn link_to(town: Int) -> Text { "/?town={atlas.label(town)}" }
+
+// Opens the page in a tab that has been set up first. Tabs of one browser share their storage.
+pub fn open_page(
+  address: Str,
+  browser: Str = "tab",
+  save: Str? = none,
+  is_muted: Bool = false,
+  is_full: Bool = false,
+  size: (Int, Int)? = none,
+  has_touch: Bool = false,
+  reduces_motion: Bool = false,
+) -> BrowserTab {
+  tab = open_blank_tab(browser: browser)
+  if save is not none { tab.store(:local, "progress", save) }
+  if is_muted { tab.store(:local, "sound", "false") }
+  if is_full { tab.set_storage_full(true) }
+  if has_touch { tab.add_touch_screen() }
+  if size is some((width, height)) { tab.resize(width, height) }
+  if reduces_motion { tab.set_reduced_motion(true) }
+  tab.visit(address)
+  tab
+}
+
 // Sound needs a real browser, in which whole games are slow to play.
 pub fn open_muted(town: Int) -> BrowserTab {
-  tab = open_tab("/?town={atlas.label(town)}")
+  tab = open_tab(link_to(town))
   tab.click("Sound")
   tab
+}
+
+pub fn open_with(save: Str?, address: Str = "/", browser: Str = "tab") -> BrowserTab {
+  open_page(address, browser: browser, save: save, is_muted: true)
 }
 
 pub fn choose_town(tab: BrowserTab, name: Str) {
@@ -94,6 +127,9 @@ pub fn drag_round(tab: BrowserTab, stone: Str, degrees: F64) {
   for step in 1..=6 { point(tab, stone, degrees * F64(step) / 6.0) }
 }
 
+// As in "Town R1".
+pub fn town_label(tab: BrowserTab) -> Text { tab.texts(css("h2 small")).join("") }
+
 pub fn message(tab: BrowserTab) -> Text { tab.texts(css(".message")).join("") }
 
 pub fn lamps(tab: BrowserTab) -> Text? { tab.attribute(css(".panel .lamps"), "aria-label") }
@@ -106,9 +142,9 @@ pub fn total(tab: BrowserTab) -> Text {
   said
 }
 
-pub fn warns_of_failure(tab: BrowserTab) -> Bool {
-  tab.is_visible("Your changes couldn't be saved on this device.")
-}
+pub fn damage_warning(tab: BrowserTab) -> Text { tab.texts(css(".damage")).join("") }
+
+pub fn warns_of_failure(tab: BrowserTab) -> Bool { tab.is_visible(failure_warning) }
 
 pub fn is_inside(box: BoundingBox, frame: BoundingBox) -> Bool {
   is_across = frame.x <= box.x and box.x + box.width <= frame.x + frame.width

@@ -1,9 +1,9 @@
 // Whole games, judged only by what the page draws and says.
 import random
-import test_tabs { BrowserTab, css, open_blank_tab, open_tab, wait }
+import test_tabs { BrowserTab, css, open_tab, wait }
 import ./helpers {
-  angles, fewest_turns, is_inside, lamps, make_turns, message, open_muted, open_tunnels, position,
-  scoops, turn_count,
+  angles, fewest_turns, is_inside, lamps, make_turns, message, open_muted, open_page, open_tunnels,
+  position, scoops, turn_count,
 }
 import ./rules/atlas { river }
 import ./rules/sides { Side }
@@ -127,9 +127,7 @@ test "no series of clicks, keys and reloads breaks the page" {
 test "the stones and the buttons are all in view, in any shape of window" {
   set_time_limit(3m)
   (width, height) = each((320, 568), (390, 780), (740, 360), (820, 1180), (1280, 650))
-  tab = open_blank_tab()
-  tab.resize(width, height)
-  tab.visit("/?town=17")
+  tab = open_page("/?town=17", size: (width, height))
   wait(100ms)
   panel = tab.bounding_box(css(".panel"))
   stones = tab.bounding_boxes(css(".handle"))
@@ -142,9 +140,7 @@ test "the stones and the buttons are all in view, in any shape of window" {
 }
 
 test "the letters of the widest town can be read on the smallest phone" {
-  tab = open_blank_tab()
-  tab.resize(320, 568)
-  tab.visit("/?town=17")
+  tab = open_page("/?town=17", size: (320, 568))
   (letters, hubs) = (tab.bounding_boxes(css(".letter")), tab.bounding_boxes(css(".hub")))
 
   // A line of 11-pixel type is about 13 pixels high.
@@ -154,9 +150,7 @@ test "the letters of the widest town can be read on the smallest phone" {
 
 // How far the rooms stop short of the window's left edge, and of its right.
 fn margins_of_rooms(town: Int, width: Int, height: Int) -> (F64, F64) {
-  tab = open_blank_tab()
-  tab.resize(width, height)
-  tab.visit("/?town={town}")
+  tab = open_page("/?town={town}", size: (width, height))
   rooms = tab.bounding_boxes(css(".vault"))
   last = rooms[rooms.size - 1]
   (rooms[0].x, F64(width) - last.x - last.width)
@@ -171,18 +165,14 @@ test "the rooms are whole in town 18 on a laptop, and balanced in any large or u
 }
 
 test "a small phone on its side doesn't cut off the town's name" {
-  tab = open_blank_tab()
-  tab.resize(568, 260)
-  tab.visit("/")
+  tab = open_page("/", size: (568, 260))
   expect tab.bounding_box(css("h2")).y >= 0.0
 }
 
 // The smallest of these are laptops at 300% and 400% zoom. The page may scroll there.
 test "in a window of any size, nothing is cut off, and no stone or button is covered" {
   set_time_limit(3m)
-  tab = open_blank_tab()
-  tab.resize(1280, 650)
-  tab.visit("/?town={each(1, 17, 18)}")
+  tab = open_page("/?town={each(1, 17, 18)}", size: (1280, 650))
   for width in [240, 320, 427, 568, 844] {
     for height in [162, 217, 260, 330, 480] {
       tab.resize(width, height)
@@ -204,17 +194,13 @@ fn is_title_clear(tab: BrowserTab) -> Bool {
 }
 
 test "the title doesn't show through the panel of a small phone on its side" {
-  tab = open_blank_tab()
-  tab.resize(568, 260)
-  tab.visit("/")
+  tab = open_page("/", size: (568, 260))
   expect is_title_clear(tab)
 }
 
 test "the title is clear of the panel at any height, and shows wherever there's room" {
   set_time_limit(3m)
-  tab = open_blank_tab()
-  tab.resize(1280, 650)
-  tab.visit("/?town={each(1, 18, 19)}")
+  tab = open_page("/?town={each(1, 18, 19)}", size: (1280, 650))
   for width in [528, 568, 700, 1280] {
     for height in 201..528 by 20 {
       tab.resize(width, height)

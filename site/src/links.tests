@@ -1,19 +1,12 @@
 // Opening the page by a link to a town, or to one that doesn't exist.
-import test_tabs { BrowserTab, css, open_blank_tab, open_tab }
-import ./helpers { choose_town, lamps, make_turns, message, open_muted, tally, total, turn_count }
+import test_tabs { css, open_tab }
+import ./helpers {
+  all_lost_warning, choose_town, damage_warning, lamps, make_turns, message, open_muted, open_page,
+  open_with, partly_lost_warning, tally, total, town_label, turn_count,
+}
 import ./rules/atlas { river }
 
 with test_tabs
-
-fn warning(tab: BrowserTab) -> Text { tab.texts(css(".damage")).join("") }
-
-fn open_with(save: Str, address: Str) -> BrowserTab {
-  tab = open_blank_tab()
-  tab.store(:local, "sound", "false")
-  tab.store(:local, "progress", save)
-  tab.visit(address)
-  tab
-}
 
 test "a good link makes its town the last one played, even before a turn" {
   (link, name) = each(("r2", "Eel Trap"), ("R2", "Eel Trap"), ("5", "Dovecote"))
@@ -26,9 +19,9 @@ test "a good link makes its town the last one played, even before a turn" {
 test "a link to a town that doesn't exist says so, and shows the last town at its own address" {
   tab = open_muted(river(2))
   tab.visit("/?town={each("r0", "r1000000", "0", "well", "", "1000000", "{river(1)}")}")
-  expect tab.texts(css("h2 small")) == ["Town R2"] and tab.address().ends_with("/?town=r2")
+  expect town_label(tab) == "Town R2" and tab.address().ends_with("/?town=r2")
   expect message(tab) == "There's no such town, so here is Eel Trap instead."
-  expect warning(tab) == ""
+  expect damage_warning(tab) == ""
   if each(true, false) { tab.reload() } else { make_turns(tab, "A>") }
   expect message(tab) == "A crossed rope turns its two stones opposite ways."
 }
@@ -46,38 +39,32 @@ test "a link keeps its town's game, its hint and the game that was put aside" {
 }
 
 test "a link doesn't hide that the save was damaged, and still makes its town the last" {
-  (save, told, lit) = each(
-    ("[", "Your saved progress couldn't be read, so the game starts afresh.", 0),
-    (`{"lamps":[[1,4],[2,3]]}`, "Some saved progress couldn't be read. The rest has been kept.", 3),
-  )
-  tab = open_with(save, "/?town=r2")
-  expect tab.texts(css("h2 small")) == ["Town R2"] and warning(tab) == told
+  (save, told, lit) =
+    each(("[", all_lost_warning, 0), (`{"lamps":[[1,4],[2,3]]}`, partly_lost_warning, 3))
+  tab = open_with(save, address: "/?town=r2")
+  expect town_label(tab) == "Town R2" and damage_warning(tab) == told
   expect tab.stored(:local, "progress.unread") == save
   if each(true, false) { tab.visit("/") } else { make_turns(tab, "A>") }
-  expect tab.texts(css("h2 small")) == ["Town R2"] and warning(tab) == ""
-  tab.click("Towns")
-  expect tab.texts(css(".total")) == ["{lit} lamps lit"]
+  expect town_label(tab) == "Town R2" and damage_warning(tab) == ""
+  expect total(tab) == "{lit} lamps lit"
 }
 
 test "a bad link and a damaged save are each reported" {
-  tab = open_with("[", "/?town=well")
+  tab = open_with("[", address: "/?town=well")
   expect message(tab) == "There's no such town, so here is Doorstep instead."
-  expect warning(tab).contains("couldn't be read") and tab.address().ends_with("/?town=1")
+  expect damage_warning(tab) == all_lost_warning and tab.address().ends_with("/?town=1")
 }
 
 test "a link opens its town when there's no room to save" {
-  tab = open_blank_tab()
-  tab.store(:local, "progress", "[")
-  tab.set_storage_full(true)
-  tab.visit("/?town=r2")
-  expect tally(tab) == ["3 of 3", "0", "8"] and warning(tab).contains("starts afresh")
+  tab = open_page("/?town=r2", save: "[", is_full: true)
+  expect tally(tab) == ["3 of 3", "0", "8"] and damage_warning(tab) == all_lost_warning
 }
 
 test "a visit to a sealed town lights the lamps that a damaged save had lost" {
   turns = `[{"stone":1,"way":"clockwise"},{"stone":0,"way":"clockwise"}]`
   save = `{"town":2,"attempts":[[1,{"turns":` + turns + `}]],"lamps":[[1,4]]}`
   is_linked = each(true, false)
-  tab = open_with(save, if is_linked { "/?town=1" } else { "/" })
+  tab = open_with(save, address: if is_linked { "/?town=1" } else { "/" })
   if not is_linked { choose_town(tab, "Doorstep") }
   expect lamps(tab) == "3 of 3 lamps"
   tab.click("Next")

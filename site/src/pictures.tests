@@ -1,6 +1,6 @@
 // Ways to look at the pixels that Chromium paints, after every style and layer has had its say.
-import test_tabs { BoundingBox, BrowserTab, css, open_blank_tab, wait }
-import ./rules/atlas
+import test_tabs { BoundingBox, BrowserTab, css, wait }
+import ./helpers { link_to, open_page }
 import ./scene/shapes { Point }
 
 pub port Screenshots {
@@ -10,12 +10,8 @@ pub port Screenshots {
 pub data Picture { width: Int, height: Int, rgb: List<u8> }
 pub data Color { red: Int, green: Int, blue: Int }
 
-pub fn open_town(town: Int, is_still: Bool = false) -> BrowserTab {
-  tab = open_blank_tab()
-  tab.set_reduced_motion(is_still)
-  tab.resize(1100, 600)
-  tab.visit("/?town={atlas.label(town)}")
-  tab
+pub fn open_for_pictures(town: Int, is_still: Bool = false) -> BrowserTab {
+  open_page(link_to(town), size: (1100, 600), reduces_motion: is_still)
 }
 
 // The page once it's at rest. Tests run side by side, so each picture needs a name of its own.

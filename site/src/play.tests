@@ -1,7 +1,8 @@
 import json
-import test_tabs { css, open_blank_tab, open_tab }
+import test_tabs { css, open_tab }
 import ./helpers {
-  choose_town, lamps, make_turns, message, open_muted, position, scoops, spelled, tally, turn_count,
+  choose_town, lamps, make_turns, message, open_muted, open_page, position, scoops, spelled, tally,
+  turn_count,
 }
 import ./rules/progress { Progress }
 
@@ -58,11 +59,9 @@ test "a long game comes back whole, after a reload and after a visit to another 
 
 // It's written out, so that a change to the key or the format can't go unnoticed.
 test "a save from the first release is still read" {
-  tab = open_blank_tab()
   turns = `[{"stone":1,"way":"counterclockwise"},{"stone":1,"way":"counterclockwise"}]`
   attempts = `[[1,{"turns":` + turns + `,"is_hinted":true}]]`
-  tab.store(:local, "progress", `{"town":2,"attempts":` + attempts + `,"lamps":[[2,3]]}`)
-  tab.visit("/")
+  tab = open_page("/", save: `{"town":2,"attempts":` + attempts + `,"lamps":[[2,3]]}`)
   expect tab.has_text(css("h2"), "Three Sisters") and lamps(tab) == "3 of 3 lamps"
   choose_town(tab, "Doorstep")
   expect position(tab) == [[:east, :west], [:north]]
@@ -192,9 +191,7 @@ test "a tab that was left open doesn't erase a game that's been played in anothe
 }
 
 test "a save that can't be read doesn't stop the game" {
-  tab = open_blank_tab()
-  tab.store(:local, "progress", each("", "[", `{"lamps":[[1,4]]}`, `{"town":-1}`))
-  tab.visit("/")
+  tab = open_page("/", save: each("", "[", `{"lamps":[[1,4]]}`, `{"town":-1}`))
   expect tab.has_text(css("h2"), "Doorstep") and lamps(tab) == "0 of 3 lamps"
   make_turns(tab, "B> A>")
   expect lamps(tab) == "3 of 3 lamps"

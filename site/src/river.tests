@@ -1,11 +1,12 @@
 // The river towns as places: their links, their saves, and the way from one to the next.
-import test_tabs { BrowserTab, css, open_blank_tab, open_tab }
-import ./helpers { lamps, make_turns, open_muted, position, spelled, tally, turn_count }
+import test_tabs { open_tab }
+import ./helpers {
+  choose_town, damage_warning, lamps, make_turns, open_muted, open_page, partly_lost_warning,
+  position, spelled, tally, total, town_label, turn_count,
+}
 import ./rules/atlas { river }
 
 with test_tabs
-
-fn heading(tab: BrowserTab) -> Text { tab.texts(css("h2 small")).join("") }
 
 test "a river town has its own game, put-aside game and lamps, which count in the total" {
   tab = open_muted(1)
@@ -14,14 +15,13 @@ test "a river town has its own game, put-aside game and lamps, which count in th
   make_turns(tab, "C> A> D>")
   tab.click("Restart")
   tab.visit("/")
-  expect heading(tab) == "Town R1" and turn_count(tab) == 0
+  expect town_label(tab) == "Town R1" and turn_count(tab) == 0
   tab.click("Undo")
   expect turn_count(tab) == 3
   make_turns(tab, "B< A>")
   expect lamps(tab) == "3 of 3 lamps"
-  tab.click("Towns")
-  expect tab.texts(css(".total")) == ["6 lamps lit"]
-  tab.click(css(".town strong", text: "Doorstep"))
+  expect total(tab) == "6 lamps lit"
+  choose_town(tab, "Doorstep")
   expect tally(tab) == ["0 of 1", "2", "2"]
 }
 
@@ -31,7 +31,7 @@ test "Next leads from town 18 to R1, on through the river towns, and from the la
   tab = open_muted(town)
   make_turns(tab, spelled(atlas.place(town).town().solution))
   tab.click("Next")
-  expect heading(tab) == "Town {next}" and tab.address().ends_with("?town={next.lower_ascii()}")
+  expect town_label(tab) == "Town {next}" and tab.address().ends_with("?town={next.lower_ascii()}")
 }
 
 test "two tabs in a river town show the same game, and leave the town of that number alone" {
@@ -43,14 +43,11 @@ test "two tabs in a river town show the same game, and leave the town of that nu
 
 // It's written out, so that a change to the river towns' ids can't go unnoticed.
 test "a river town's damaged entry costs only itself, as does one for a river town that isn't there" {
-  tab = open_blank_tab()
   junk = each("[1000000002,4]", "[1000000000,3]", "[1001000000,3]", "[1000002,3]")
   attempts = `[[1000000001,{"turns":[{"stone":2,"way":"clockwise"}],"is_hinted":false}]]`
   save = `{"town":1000000001,"attempts":` + attempts + `,"lamps":[[1000000001,2],` + junk + "]}"
-  tab.store(:local, "progress", save)
-  tab.visit("/")
-  expect heading(tab) == "Town R1" and turn_count(tab) == 1 and lamps(tab) == "2 of 3 lamps"
-  expect tab.has_text(css(".damage"), "Some saved progress couldn't be read")
-  tab.click("Towns")
-  expect tab.texts(css(".total")) == ["2 lamps lit"]
+  tab = open_page("/", save: save)
+  expect town_label(tab) == "Town R1" and turn_count(tab) == 1 and lamps(tab) == "2 of 3 lamps"
+  expect damage_warning(tab) == partly_lost_warning
+  expect total(tab) == "2 lamps lit"
 }

@@ -1,8 +1,8 @@
 // The stones roll back to their start on Restart.
-import test_tabs { BrowserTab, css, open_blank_tab, open_tab, wait }
+import test_tabs { BrowserTab, css, open_tab, wait }
 import ./helpers {
-  angles, choose_town, drag_round, lamps, make_turns, message, open_muted, open_tunnels, position,
-  scoops, spelled, turn_count,
+  angles, choose_town, drag_round, lamps, make_turns, message, open_muted, open_page, open_tunnels,
+  position, scoops, spelled, turn_count,
 }
 import ./rules/atlas { river }
 
@@ -115,9 +115,7 @@ test "nothing rolls if the stones already stand as they began" {
 }
 
 test "with reduced motion the stones jump, and the lamps are kept" {
-  tab = open_blank_tab()
-  tab.set_reduced_motion(true)
-  tab.visit("/?town=r1")
+  tab = open_page("/?town=r1", reduces_motion: true)
   make_turns(tab, "C> A> D> B< D>")
   tab.click("Restart")
   expect is_at_start(tab, river(1))

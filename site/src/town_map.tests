@@ -1,5 +1,8 @@
-import test_tabs { BrowserTab, css, open_blank_tab, open_tab, wait }
-import ./helpers { fewest_turns, is_inside, make_turns, open_muted, position, tally }
+import test_tabs { BrowserTab, css, open_tab, wait }
+import ./helpers {
+  choose_town, fewest_turns, is_inside, make_turns, open_muted, open_page, position, tally,
+  town_label,
+}
 
 with test_tabs
 
@@ -24,8 +27,7 @@ test "a marked stone doesn't follow the player to a smaller town" {
   tab = open_tab("/?town=18")
   make_turns(tab, "K>")
   expect tab.count(css(".blocker")) > 0
-  tab.click("Towns")
-  tab.click(css(".town strong", text: "Doorstep"))
+  choose_town(tab, "Doorstep")
   expect tab.count(css(".blocker")) == 0 and tab.count(css(".millstone")) == 2
 }
 
@@ -46,7 +48,7 @@ test "digging a new town doesn't give the one that a link has just opened" {
   tab = open_tab("/?town=19")
   tab.click("Towns")
   tab.click("Dig a new town")
-  expect tab.texts(css("h2 small")) == ["Town 20"]
+  expect town_label(tab) == "Town 20"
 }
 
 test "the map shows the town on the screen once, and digs one that it didn't list" {
@@ -59,7 +61,7 @@ test "the map shows the town on the screen once, and digs one that it didn't lis
   expect tab.texts(css(".town[aria-current=true] small")) == ["{town}"]
   listed = tab.texts(css(".town small")).map(number => "Town {number}")
   tab.click("Dig a new town")
-  expect not listed.has(tab.texts(css("h2 small"))[0])
+  expect not listed.has(town_label(tab))
 }
 
 test "the named river towns have their own row, with ropes in the miniatures" {
@@ -82,13 +84,13 @@ test "river towns and plain ones are dug and listed apart, and are the same for 
   for label in ["R7", "R8"] {
     tab.click("Towns")
     tab.click("Dig a river town")
-    expect tab.texts(css("h2 small")) == ["Town {label}"] and tab.count(css(".rope")) == 1
+    expect town_label(tab) == "Town {label}" and tab.count(css(".rope")) == 1
     expect (position(tab) == position(elsewhere)) == (label == "R7")
   }
 
   tab.click("Towns")
   tab.click("Dig a new town")
-  expect tab.has_text(css("h2"), "Juniper Cellar") and tab.texts(css("h2 small")) == ["Town 19"]
+  expect tab.has_text(css("h2"), "Juniper Cellar") and town_label(tab) == "Town 19"
   expect fewest_turns(tab) == 15 and tab.count(css(".rope")) == 0
   tab.click("Towns")
   expect tab.texts(css(".towns:nth-of-type(5) small")) == ["R7", "R8"]
@@ -110,9 +112,7 @@ test "the map's title, total and Close stay in view, and so does the town that h
   set_time_limit(3m)
   (town, width, height) =
     each(("R6", 360, 640), ("19", 1280, 800), ("R6", 568, 260), ("R6", 320, 230), ("R6", 320, 162))
-  tab = open_blank_tab()
-  tab.resize(width, height)
-  tab.visit("/?town={town}")
+  tab = open_page("/?town={town}", size: (width, height))
   tab.click("Towns")
   wait(1s)
   expect tab.texts(css(".town:focus small")) == [town]

@@ -1,15 +1,13 @@
-import test_tabs { BrowserTab, css, open_blank_tab, wait }
-import ./helpers { choose_town, make_turns, turn_count }
+import test_tabs { BrowserTab, css, wait }
+import ./helpers {
+  choose_town, failure_warning, link_to, make_turns, open_page, turn_count, warns_of_failure,
+}
 
 with test_tabs
 
-const unsaved = "Your changes couldn't be saved on this device."
-
+// A phone whose storage fills up once the page is open.
 fn open_full(town: Int, save: Str?) -> BrowserTab {
-  tab = open_blank_tab()
-  tab.resize(360, 640)
-  tab.store(:local, "progress", save)
-  tab.visit("/?town={town}")
+  tab = open_page(link_to(town), save: save, size: (360, 640))
   tab.set_storage_full(true)
   tab
 }
@@ -17,7 +15,7 @@ fn open_full(town: Int, save: Str?) -> BrowserTab {
 test "on a phone with full storage, Undo can be pressed without dismissing the notice" {
   tab = open_full(1, none)
   make_turns(tab, "B>")
-  expect tab.is_visible(unsaved)
+  expect warns_of_failure(tab)
   expect not tab.bounding_box("Dismiss").overlaps(tab.bounding_box(css(".buttons")))
   tab.click("Undo")
   expect turn_count(tab) == 0
@@ -28,7 +26,7 @@ test "no warning covers a button, a stone or the panel, alone or beside the othe
   is_damaged = each(false, true)
   tab = open_full(each(1, 17, 18), if is_damaged { "[" } else { none })
   tab.press("h")
-  expect tab.is_visible(unsaved)
+  expect warns_of_failure(tab)
   for (width, height) in [(1280, 650), (740, 360), (568, 260), (320, 568), (360, 640)] {
     tab.resize(width, height)
     warnings = tab.bounding_boxes(css("[role=alert]"))
@@ -50,8 +48,8 @@ test "the word Dismiss has room in its button, and the notice doesn't lie over t
   expect word.x - button.x >= 8.0 and button.width - word.width >= 16.0
   tab.click("Towns")
   wait(1s)
-  expect tab.count(css("[role=alert]"), showing: unsaved)
-    == tab.count(css(".warnings [role=alert]"), showing: unsaved)
+  expect tab.count(css("[role=alert]"), showing: failure_warning)
+    == tab.count(css(".warnings [role=alert]"), showing: failure_warning)
 }
 
 test "a notice that a choice on the map brings up covers no button, and can be dismissed" {
@@ -59,5 +57,5 @@ test "a notice that a choice on the map brings up covers no button, and can be d
   choose_town(tab, "Three Sisters")
   expect not tab.bounding_box(css("[role=alert]")).overlaps(tab.bounding_box(css(".panel")))
   tab.click("Dismiss")
-  expect not tab.is_visible(unsaved)
+  expect not warns_of_failure(tab)
 }

@@ -1,7 +1,8 @@
 // These play the first town, in which B is free, and blocks A until its scoop faces west.
-import test_tabs { BrowserTab, css, open_blank_tab, open_tab, wait }
+import test_tabs { BrowserTab, css, open_tab, wait }
 import ../helpers {
-  angles, drag_round, lamps, make_turns, on_face, point, scoops, tally, turn_count,
+  angles, drag_round, lamps, link_to, make_turns, on_face, open_page, point, scoops, tally,
+  turn_count,
 }
 import ../rules/sides { Sides }
 import ./shapes { Point }
@@ -29,11 +30,7 @@ fn touch_and_slip(tab: BrowserTab, stone: Str, slip: Point) {
 }
 
 fn open_phone(town: Int = 1) -> BrowserTab {
-  tab = open_blank_tab()
-  tab.add_touch_screen()
-  tab.resize(390, 780)
-  tab.visit("/?town={town}")
-  tab
+  open_page(link_to(town), size: (390, 780), has_touch: true)
 }
 
 test "a click turns a stone the way of the arrow on that side" {

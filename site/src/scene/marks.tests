@@ -2,7 +2,7 @@
 // Most play Nine Monks, whose stones stand three by three.
 import test_tabs
 import ../helpers { make_turns, message }
-import ../pictures { Screenshots, Sight, look_at_stones, open_town }
+import ../pictures { Screenshots, Sight, look_at_stones, open_for_pictures }
 import ../rules/atlas
 import ../words { letter }
 
@@ -49,7 +49,7 @@ fn arrow_way(sight: Sight, stone: Int) -> Way {
 test "a refused turn reddens each blocker where it's in the way, and no other stone" {
   set_time_limit(2m)
   is_still = each(false, true)
-  tab = open_town(14, is_still: is_still)
+  tab = open_for_pictures(14, is_still: is_still)
   plain = look_at_stones(tab, "unrefused-{is_still}")
   make_turns(tab, "F>")
   first = look_at_stones(tab, "refused-F-{is_still}")
@@ -65,7 +65,7 @@ test "a hint turns its stone green, with an arrow that points the way that the w
   set_time_limit(2m)
   is_still = each(false, true)
   (turns, stone, way) = each(("", 0, Way.clockwise), ("A>", 1, Way.counterclockwise))
-  tab = open_town(14, is_still: is_still)
+  tab = open_for_pictures(14, is_still: is_still)
   make_turns(tab, turns)
   plain = look_at_stones(tab, "unhinted-{way.name}-{is_still}")
   tab.click("Hint")
@@ -77,7 +77,7 @@ test "a hint turns its stone green, with an arrow that points the way that the w
 
 test "a pair's blockers turn red wherever they're in its way, and a hint has an arrow for each" {
   set_time_limit(2m)
-  tab = open_town(atlas.river(2))
+  tab = open_for_pictures(atlas.river(2))
   plain = look_at_stones(tab, "pair-unrefused")
   make_turns(tab, "C>")
   refused = look_at_stones(tab, "pair-refused")

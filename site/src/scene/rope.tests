@@ -1,7 +1,7 @@
 // The ropes as the player sees them. The tests that read screenshots need `stet test --scripts`.
 import test_tabs { css }
 import ../helpers { make_turns, on_face, open_muted, scoops }
-import ../pictures { Screenshots, Sight, distance, look_at_stones, open_town }
+import ../pictures { Screenshots, Sight, distance, look_at_stones, open_for_pictures }
 import ../rules/atlas { river }
 import ../rules/board { Cell }
 import ../rules/sides { Side }
@@ -47,7 +47,7 @@ fn is_covered(sight: Sight, stone: Int, bearing: F64, aside: F64) -> List<Bool> 
 
 test "on a phone, a straight rope's strands run close together, and a crossed one's fan out" {
   set_time_limit(2m)
-  tab = open_town(river(5))
+  tab = open_for_pictures(river(5))
   tab.resize(360, 640)
   sight = look_at_stones(tab, "ropes")
 
@@ -70,7 +70,7 @@ test "each town draws just its own ropes" {
 }
 
 test "a click on a rope goes to the stone under it" {
-  tab = open_town(river(1))
+  tab = open_for_pictures(river(1))
   make_turns(tab, "C>")
   on_rope = on_face(tab, "Stone A", 135.0 - 13.5)
   tab.point_at("Stone A", on_rope.x, on_rope.y)

@@ -1,7 +1,9 @@
 // What the player sees, judged from screenshots. These need `stet test --scripts`.
 import test_tabs { BrowserTab, css }
 import ../helpers { drag_round, make_turns, spelled }
-import ../pictures { Color, Screenshots, Sight, distance, look, look_at_stones, open_town, within }
+import ../pictures {
+  Color, Screenshots, Sight, distance, look, look_at_stones, open_for_pictures, within,
+}
 import ../rules/atlas
 import ../rules/board { Board, Stone }
 import ./shapes { Point }
@@ -17,7 +19,7 @@ fn walls(tab: BrowserTab, name: Str) -> List<Color> {
 test "the rooms are dark until the last tunnel is covered, and only then are all lit" {
   set_time_limit(2m)
   is_still = each(false, true)
-  tab = open_town(2, is_still: is_still)
+  tab = open_for_pictures(2, is_still: is_still)
   tab.resize(1500, 600)
   make_turns(tab, "A< B> B>")
   expect walls(tab, "nearly-{is_still}").count(wall => wall.is_dark()) == 7
@@ -29,7 +31,7 @@ test "the rooms are dark until the last tunnel is covered, and only then are all
 
 test "the panel shows a flame for each lamp that's earned" {
   set_time_limit(2m)
-  tab = open_town(1)
+  tab = open_for_pictures(1)
   make_turns(tab, "B< B< B< A>")
   picture = look(tab, "score")
   flames = tab.bounding_boxes(css(".lamps svg")).map(lamp => picture.at(within(lamp, 0.5, 0.4)))
@@ -83,7 +85,7 @@ fn play_toward_home(tab: BrowserTab, number: Int, turns: Int) -> Board {
 test "each stone is painted in its own space and covers its tunnels, and the wind is in the rest" {
   set_time_limit(3m)
   (town, turns) = each((1, 2), (5, 0), (5, 9), (14, 10), (17, 0), (19, 3))
-  tab = open_town(town)
+  tab = open_for_pictures(town)
   board = play_toward_home(tab, town, turns)
   sight = look_at_stones(tab, "stones-{town}-{turns}")
   expect stray_pixels(sight, board, List.filled(board.stones.size, 0.0)).first() is none
@@ -101,7 +103,7 @@ test "each stone is painted in its own space and covers its tunnels, and the win
 test "a stone that's held between notches is painted under the pointer, clear of its neighbors" {
   set_time_limit(2m)
   degrees = each(40.0, -115.0)
-  tab = open_town(6)
+  tab = open_for_pictures(6)
   board = play_toward_home(tab, 6, 1)
   drag_round(tab, "Stone C", degrees)
   sight = look_at_stones(tab, "held{degrees}")
