@@ -10,10 +10,10 @@ import ./scene/marks { Marks }
 import ./scene/millstone { Millstone, Socket }
 import ./scene/rope { Ropes }
 
-const blocked_pair = sketch.read("\n.└.╷") else panic("the stones collide")
-const free_pair = sketch.read("\n.└.╴") else panic("the stones collide")
-const straight_pair = sketch.read("\n.└\n..↘\n...└") else panic("the stones collide")
-const crossed_pair = sketch.read("\n.└\n..⤡\n...└") else panic("the stones collide")
+const blocked_pair = sketch.board("\n.└.╷")
+const free_pair = sketch.board("\n.└.╴")
+const straight_pair = sketch.board("\n.└\n..↘\n...└")
+const crossed_pair = sketch.board("\n.└\n..⤡\n...└")
 
 pub view Help(on.close) {
   <dialog.Dialog class="cavern help" aria-label="How to play" on.close={on.close()}>

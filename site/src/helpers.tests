@@ -150,3 +150,5 @@ pub fn is_inside(box: BoundingBox, frame: BoundingBox) -> Bool {
   is_across = frame.x <= box.x and box.x + box.width <= frame.x + frame.width
   is_across and frame.y <= box.y and box.y + box.height <= frame.y + frame.height
 }
+
+pub fn distance(a: Point, b: Point) -> F64 { (a.x - b.x).hypot(a.y - b.y) }

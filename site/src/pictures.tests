@@ -1,6 +1,6 @@
 // Ways to look at the pixels that Chromium paints, after every style and layer has had its say.
 import test_tabs { BoundingBox, BrowserTab, css, wait }
-import ./helpers { link_to, open_page }
+import ./helpers { distance, link_to, open_page }
 import ./scene/shapes { Point }
 
 pub port Screenshots {
@@ -82,5 +82,3 @@ pub fn Sight.reddening(self, earlier: Sight, stone: Int) -> Int {
 
   total / 36
 }
-
-pub fn distance(a: Point, b: Point) -> F64 { (a.x - b.x).hypot(a.y - b.y) }

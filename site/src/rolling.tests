@@ -8,8 +8,8 @@ import ./rules/atlas { river }
 
 with test_tabs
 
-// Makes the turns, and lets the last one come to rest.
-fn after_turns(town: Int, turns: Str) -> BrowserTab {
+// Opens the town, makes the turns, and lets the last one come to rest.
+fn open_and_play(town: Int, turns: Str) -> BrowserTab {
   tab = open_muted(town)
   make_turns(tab, turns)
   wait(1s)
@@ -41,7 +41,7 @@ fn movers(seen: [List<F64>]) -> List<Int> {
 }
 
 test "one turn rolls back the way that it came, and Undo brings the game back with a jump" {
-  tab = after_turns(1, "B>")
+  tab = open_and_play(1, "B>")
   tab.click("Restart")
   expect turn_count(tab) == 0 and scoops(tab, 1) == [:south] and angles(tab) == [0.0, 90.0]
   seen = watch(tab)
@@ -56,7 +56,7 @@ test "one turn rolls back the way that it came, and Undo brings the game back wi
 
 test "the stones on a crossed rope roll back opposite ways, always by the same angle" {
   set_time_limit(2m)
-  tab = after_turns(river(11), "B>")
+  tab = open_and_play(river(11), "B>")
   expect scoops(tab, 1) == [:north, :south, :west] and scoops(tab, 5) == [:east]
   tab.press("r")
   seen = watch(tab)
@@ -66,7 +66,7 @@ test "the stones on a crossed rope roll back opposite ways, always by the same a
 }
 
 test "two stones roll back one after the other, and no other moves" {
-  tab = after_turns(river(5), "H> J<")
+  tab = open_and_play(river(5), "H> J<")
   tab.click("Restart")
   seen = watch(tab)
   expect movers(seen) == [7, 9] and seen.all(it => it[7] == 0.0 or it[9] == 0.0)
@@ -76,7 +76,7 @@ test "two stones roll back one after the other, and no other moves" {
 
 test "the longest town rolls back in time, however few frames there are" {
   set_time_limit(2m)
-  tab = after_turns(18, spelled(atlas.place(18).town().solution))
+  tab = open_and_play(18, spelled(atlas.place(18).town().solution))
   frames = each(60, 1, 0)
   if frames > 0 { tab.set_frame_rate(frames) }
   tab.click("Restart")
@@ -123,7 +123,7 @@ test "with reduced motion the stones jump, and the lamps are kept" {
 }
 
 test "the stones jump in another tab, and the roll saves nothing more" {
-  (tab, other) = (after_turns(1, "B>"), open_tab("/"))
+  (tab, other) = (open_and_play(1, "B>"), open_tab("/"))
   tab.click("Restart")
   saved = tab.stored(:local, "progress")
   wait(100ms)
@@ -134,7 +134,7 @@ test "the stones jump in another tab, and the roll saves nothing more" {
 
 // A tenth of a second after Restart.
 fn mid_roll(town: Int, turns: Str) -> BrowserTab {
-  tab = after_turns(town, turns)
+  tab = open_and_play(town, turns)
   tab.click("Restart")
   wait(100ms)
   expect not is_still(tab)

@@ -53,7 +53,7 @@ fn refine(stones: [Stone], edit rng: Rng) -> Draft {
 pub fn rough_cut(choices: [Str], edit rng: Rng) -> List<Stone> {
   rows = choices[rng.below(choices.size)].split('/').list()
   picture = rows.map(row => "\n" + row.replace(".", "..").replace("#", ".┌")).join("\n")
-  var stones = sketch.read(picture)?.stones else panic("the stones collide")
+  var stones = sketch.board(picture).stones
   for _ in 0..tunnel_count { add_tunnel(edit stones, edit rng) }
   stones
 }

@@ -25,7 +25,7 @@ test "a number always gives the same town" {
     .o...o...
     """
 
-  expect dig(19) == sketch.read(picture)
+  expect dig(19) == sketch.board(picture)
 }
 
 test "the far end of the atlas can be dug and sealed too" {

@@ -2,7 +2,7 @@ import ./sketch
 
 // The second stone has to turn clockwise before the first can cover its tunnel.
 fn new_game() -> Game {
-  start = sketch.read("\no─ ╷") else panic("the stones collide")
+  start = sketch.board("\no─ ╷")
   Game(Town.of(start) else panic("it can be sealed"))
 }
 
@@ -31,7 +31,7 @@ test "a hint starts from where the player is now" {
 }
 
 test "a pair's turn counts once, and one Undo takes back both stones" {
-  start = sketch.read("\no╴\n..⤡\n...╶o") else panic("the stones collide")
+  start = sketch.board("\no╴\n..⤡\n...╶o")
   var game = Game(Town.of(start) else panic("it can be sealed"))
   expect game.hint()?.turns_left == 1
   expect game.turn(Turn { stone: 1, way: :clockwise }) == :turned
@@ -40,6 +40,6 @@ test "a pair's turn counts once, and one Undo takes back both stones" {
 }
 
 test "a board whose pair has no open tunnel to cover makes no town" {
-  expect Town.of(sketch.read("\n.╴...╶o\n..↘\n...╶") else panic("the stones collide")) is none
-  expect Town.of(sketch.read("\no╴...╶o\n..↘\n...╶") else panic("the stones collide")) is not none
+  expect Town.of(sketch.board("\n.╴...╶o\n..↘\n...╶")) is none
+  expect Town.of(sketch.board("\no╴...╶o\n..↘\n...╶")) is not none
 }

@@ -296,7 +296,7 @@ pub const named_river: List<Place> = [
 ]
 
 fn place(name: Str, saying: Str, picture: Str) -> Place {
-  Place { name, saying, start: sketch.read(picture) else panic("the stones of {name} collide") }
+  Place { name, saying, start: sketch.board(picture) }
 }
 
 pub fn Place.town(self) -> Town { Town.of(@start) else panic("{@name} can't be sealed") }

@@ -39,7 +39,7 @@ const spare_picture = """
   ...o.....
   """
 
-pub const spare = sketch.read(spare_picture) else panic("the stones collide")
+pub const spare = sketch.board(spare_picture)
 
 // The same seed always gives the same board.
 pub fn dig(seed: Int) -> Board {

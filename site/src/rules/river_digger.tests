@@ -31,5 +31,5 @@ test "a number always gives the same river town" {
     ...o.o...
     """
 
-  expect dig(7) == sketch.read(picture)
+  expect dig(7) == sketch.board(picture)
 }

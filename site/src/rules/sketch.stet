@@ -56,6 +56,11 @@ pub fn read(sketch: Str) -> Board? {
   Board.of(stones)
 }
 
+// For a sketch that the program itself draws, in which a mistake is a bug.
+pub fn board(sketch: Str) -> Board {
+  read(sketch) else panic("stones collide, or a rope is badly tied, in this sketch:\n{sketch}")
+}
+
 fn unroped_at(stones: [Stone], x: Int, y: Int) -> Int? {
   stones.find_where(it => {
     it.rope is none and 2 * Int(it.cell.column) + 1 == x and 2 * Int(it.cell.row) + 1 == y

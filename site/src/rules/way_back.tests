@@ -1,16 +1,7 @@
 import random
 import ./atlas
 import ./places { named, named_river }
-
-fn game_of(town: Int, turns: [Turn]) -> Game {
-  var game = Game(atlas.place(town).town())
-  for turn in turns { expect game.turn(turn) == :turned }
-  game
-}
-
-fn right(stone: Int) -> Turn { Turn { stone, way: :clockwise } }
-
-fn left(stone: Int) -> Turn { Turn { stone, way: :counterclockwise } }
+import ./samples { clockwise, counterclockwise, game_after }
 
 test "a game of one turn goes back the way that it came, in every named town" {
   for place in named + named_river {
@@ -23,17 +14,20 @@ test "a game of one turn goes back the way that it came, in every named town" {
 }
 
 test "turns are taken back in order, and detours are left out" {
-  expect way_back(game_of(1, [right(1), right(0)])) == [left(0), left(1)]
-  expect way_back(game_of(1, [left(1), right(1), right(1)])) == [left(1)]
-  expect way_back(game_of(1, [left(1), left(1), left(1)])) == [left(1)]
-  expect way_back(game_of(1, [right(1), left(1)])) == []
-  expect way_back(game_of(1, List.filled(4, right(1)))) == []
+  expect way_back(game_after(1, [clockwise(1), clockwise(0)]))
+    == [counterclockwise(0), counterclockwise(1)]
+  expect way_back(game_after(1, [counterclockwise(1), clockwise(1), clockwise(1)]))
+    == [counterclockwise(1)]
+  expect way_back(game_after(1, [counterclockwise(1), counterclockwise(1), counterclockwise(1)]))
+    == [counterclockwise(1)]
+  expect way_back(game_after(1, [clockwise(1), counterclockwise(1)])) == []
+  expect way_back(game_after(1, List.filled(4, clockwise(1)))) == []
 }
 
 test "after a long wander, the way back is open, and passes through no position twice" {
   set_time_limit(2m)
   town = each(2, 17, 18, atlas.river(6))
-  var rng = random.new(town), game = game_of(town, [])
+  var rng = random.new(town), game = game_after(town, [])
   for _ in 0..2000 {
     turns = free_turns(game.board)
     _ = game.turn(turns[rng.below(turns.size)])

@@ -1,8 +1,9 @@
+import ../helpers { distance }
 import ../rules/atlas
 import ../rules/sketch
 
 test "a tunnel under the stones goes round them to the surface" {
-  layout = Layout.of(sketch.read("\n.─.╴\n.o") else panic("the stones collide"))
+  layout = Layout.of(sketch.board("\n.─.╴\n.o"))
   [tunnel] = layout.tunnels else panic("there's one tunnel")
   expect tunnel.stone == 0 and tunnel.side == :south
   squares = tunnel.course.map(point => ((point.x / 80.0).round(), (point.y / 80.0).round()))
@@ -19,11 +20,11 @@ test "in every town, each tunnel climbs from its own stone to the surface and me
   for tunnel in layout.tunnels {
     for i in 1..tunnel.course.size {
       (from, to) = (tunnel.course[i - 1], tunnel.course[i])
-      expect (to.x - from.x).hypot(to.y - from.y) < 100.0
+      expect distance(from, to) < 100.0
       expect to.y < layout.rooms_top and (to.x - layout.middle).abs() < layout.width / 2.0
       for stone in board.stones {
         axle = shapes.center(stone.cell)
-        expect (to.x - axle.x).hypot(to.y - axle.y) >= shapes.spacing
+        expect distance(axle, to) >= shapes.spacing
       }
     }
   }

@@ -1,16 +1,8 @@
 import random
 import ../rules/atlas
-import ../rules/board { Turn }
+import ../rules/samples { clockwise, game_after }
 import ../rules/solver
 import ./drag
-
-fn after_turns(town: Int, turns: [Turn]) -> Game {
-  var game = Game(atlas.place(town).town())
-  for turn in turns { expect game.turn(turn) == :turned }
-  game
-}
-
-fn clockwise(stone: Int) -> Turn { Turn { stone, way: :clockwise } }
 
 fn swings(game: Game, moving: Swing?) -> List<(Int, F64)> {
   roll = Roll.back(game, moving) else return []
@@ -18,23 +10,23 @@ fn swings(game: Game, moving: Swing?) -> List<(Int, F64)> {
 }
 
 test "each stone or pair goes as far as it has to in one swing" {
-  expect swings(after_turns(1, [clockwise(1), clockwise(0)]), none) == [(0, 90.0), (1, 90.0)]
-  expect swings(after_turns(1, [clockwise(1), clockwise(1)]), none) == [(1, 180.0)]
-  expect swings(after_turns(1, List.filled(4, clockwise(1))), none) == []
+  expect swings(game_after(1, [clockwise(1), clockwise(0)]), none) == [(0, 90.0), (1, 90.0)]
+  expect swings(game_after(1, [clockwise(1), clockwise(1)]), none) == [(1, 180.0)]
+  expect swings(game_after(1, List.filled(4, clockwise(1))), none) == []
 }
 
 test "a stone that's off its notch sets off from where it's drawn, unless it only rattles" {
-  game = after_turns(1, [clockwise(1)])
+  game = game_after(1, [clockwise(1)])
   expect swings(game, Swing { stone: 1, angle: -60.0 }) == [(1, 30.0)]
   expect swings(game, Swing { stone: 0, angle: 40.0 }) == [(0, 40.0), (1, 90.0)]
   expect swings(game, Swing { stone: 0, angle: 1.0 }) == [(1, 90.0)]
-  blocking = after_turns(1, [clockwise(1), clockwise(1)])
+  blocking = game_after(1, [clockwise(1), clockwise(1)])
   expect swings(blocking, Swing { stone: 0, angle: 40.0 }) == [(1, 180.0)]
 }
 
 // A crossed rope joins B and F.
 test "a pair that's dragged by one end goes back in one swing with a turn of the other" {
-  game = after_turns(atlas.river(11), [clockwise(1)])
+  game = game_after(atlas.river(11), [clockwise(1)])
   expect swings(game, Swing { stone: 5, angle: 30.0 }) == [(1, 60.0)]
 }
 
@@ -59,7 +51,7 @@ fn at_rest(board: Board) -> Pose { Pose { board, swing: Swing { stone: 0 } } }
 test "after any game, the stones go from where they stand to their start without a leap" {
   set_time_limit(2m)
   (town, length) = (each(4, 18, atlas.river(5), atlas.river(6)), each(5, 41, 400))
-  var rng = random.new(town + length), game = after_turns(town, [])
+  var rng = random.new(town + length), game = game_after(town, [])
   while game.turns.size < length or game.board == game.town.start {
     turns = solver.free_turns(game.board)
     _ = game.turn(turns[rng.below(turns.size)])

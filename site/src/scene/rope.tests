@@ -1,7 +1,7 @@
 // The ropes as the player sees them. The tests that read screenshots need `stet test --scripts`.
 import test_tabs { css }
-import ../helpers { make_turns, on_face, open_muted, scoops }
-import ../pictures { Screenshots, Sight, distance, look_at_stones, open_for_pictures }
+import ../helpers { distance, make_turns, on_face, open_muted, scoops }
+import ../pictures { Screenshots, Sight, look_at_stones, open_for_pictures }
 import ../rules/atlas { river }
 import ../rules/board { Cell }
 import ../rules/sides { Side }

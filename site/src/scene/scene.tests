@@ -1,9 +1,7 @@
 // What the player sees, judged from screenshots. These need `stet test --scripts`.
 import test_tabs { BrowserTab, css }
-import ../helpers { drag_round, make_turns, spelled }
-import ../pictures {
-  Color, Screenshots, Sight, distance, look, look_at_stones, open_for_pictures, within,
-}
+import ../helpers { distance, drag_round, make_turns, spelled }
+import ../pictures { Color, Screenshots, Sight, look, look_at_stones, open_for_pictures, within }
 import ../rules/atlas
 import ../rules/board { Board, Stone }
 import ./shapes { Point }

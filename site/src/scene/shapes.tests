@@ -1,7 +1,6 @@
 // These walk along the very path that's drawn, to check that the picture keeps the board's rules.
+import ../helpers { distance }
 import ./swing
-
-fn distance(a: Point, b: Point) -> F64 { (a.x - b.x).hypot(a.y - b.y) }
 
 fn numbers(text: Str) -> List<F64> { text.words().list().filter_map(word => word.to_float()) }
 

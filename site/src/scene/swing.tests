@@ -6,7 +6,7 @@ test "a stone comes to rest within a second" {
 }
 
 test "a free stone swings as far as it's pushed, and a blocked one only rattles" {
-  board = sketch.read("\n.─.╷") else panic("the stones collide")
+  board = sketch.board("\n.─.╷")
   expect angle_of(1, Swing { stone: 1, angle: -70.0 }, board) == -70.0
   expect angle_of(0, Swing { stone: 1, angle: -70.0 }, board) == 0.0
   expect angle_of(0, Swing { stone: 0, angle: -70.0 }, board) == -2.0
@@ -14,8 +14,8 @@ test "a free stone swings as far as it's pushed, and a blocked one only rattles"
 
 test "a roped stone's partner swings with it, and only rattles if either is blocked" {
   (rope, sign) = each(("↘", 1.0), ("⤡", -1.0))
-  free = sketch.read("\n.─.┐\n..{rope}\n...┴") else panic("the stones collide")
-  blocked = sketch.read("\n.─.╴\n..{rope}\n...┴") else panic("the stones collide")
+  free = sketch.board("\n.─.┐\n..{rope}\n...┴")
+  blocked = sketch.board("\n.─.╴\n..{rope}\n...┴")
   swing = Swing { stone: 0, angle: -70.0 }
   expect [0, 1, 2].map(stone => angle_of(stone, swing, free)) == [-70.0, 0.0, -70.0 * sign]
   expect [0, 1, 2].map(stone => angle_of(stone, swing, blocked)) == [-2.0, 0.0, -2.0 * sign]
