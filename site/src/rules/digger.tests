@@ -1,4 +1,5 @@
 import ./atlas
+import ./samples { checksum_of }
 import ./town { Town }
 
 test "a town that's dug can be sealed, but not quickly" {
@@ -26,6 +27,11 @@ test "a number always gives the same town" {
     """
 
   expect dig(19) == sketch.board(picture)
+}
+
+test "the first hundred plain towns that are dug haven't changed" {
+  set_time_limit(3m)
+  expect checksum_of(List.filled_by(100, i => dig(19 + i))) == 555_481_951
 }
 
 test "the far end of the atlas can be dug and sealed too" {

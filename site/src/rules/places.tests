@@ -1,11 +1,12 @@
 import ./board { Board, Turn }
+import ./samples { checksum_of }
 import ./solver
 
 // These were worked out by a separate program, which searched backward from the sealed positions.
 expect named.map(place => place.town().fewest_turns())
   == [2, 4, 6, 8, 9, 11, 11, 13, 17, 19, 19, 23, 26, 29, 31, 40, 42, 50]
 
-// So were these, but for the first two, which the ticket gives.
+// So were these, but for R1 and R2, whose counts came with their designs from the game's owner.
 expect named_river.map(place => place.town().fewest_turns()) == [5, 8, 13, 18, 27, 39]
 
 test "every stone of every town has a part to play" {
@@ -74,24 +75,7 @@ test "no town has so many positions that a hint would be slow" {
   }
 }
 
-// Saved turns know a stone only by its number, so even mirroring a town would spoil them.
-fn checksum_of(places: [Place]) -> Int {
-  var checksum = 0
-  for place in places {
-    for stone in place.start.stones {
-      for sides in [stone.scoops, stone.tunnels] {
-        checksum = (checksum * 31 + sides.list().sum(side => Int(side.bit))) % 1_000_000_007
-      }
-
-      checksum = (checksum * 31 + Int(stone.cell.column) * 8 + stone.cell.row) % 1_000_000_007
-      if stone.rope is some(rope) { checksum += 2 * rope.partner + Int(rope.kind) }
-    }
-  }
-
-  checksum
-}
-
 test "the named towns are the ones that were first released" {
-  expect checksum_of(named) == 333_590_380
-  expect checksum_of(named_river) == 60_845_816
+  expect checksum_of(named.map(place => place.start)) == 333_590_380
+  expect checksum_of(named_river.map(place => place.start)) == 60_845_816
 }

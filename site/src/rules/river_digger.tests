@@ -1,3 +1,4 @@
+import ./samples { checksum_of }
 import ./town { Town }
 
 // This is the first seed that gets the spare town.
@@ -32,4 +33,9 @@ test "a number always gives the same river town" {
     """
 
   expect dig(7) == sketch.board(picture)
+}
+
+test "the first hundred river towns that are dug haven't changed" {
+  set_time_limit(3m)
+  expect checksum_of(List.filled_by(100, i => dig(7 + i))) == 762_850_543
 }
