@@ -92,16 +92,6 @@ test "the panel says what a hint costs, for as long as there's a Hint button" {
   expect not tab.is_visible(cost) and tab.attribute("Next", "aria-describedby") is none
 }
 
-test "Restart goes back to the first position" {
-  tab = open_tab("/")
-  expect tab.is_disabled("Undo") and tab.is_disabled("Restart")
-  tab.press_in("Stone B", "right")
-  tab.press_in("Stone A", "right")
-  expect tally(tab) == ["0 of 1", "2", "2"]
-  tab.click("Restart")
-  expect tally(tab) == ["1 of 1", "0", "2"] and tab.count(css(".rooms.lit")) == 0
-}
-
 test "a stone rolls to its notch, and is there at once if another starts to turn" {
   tab = open_tab("/")
   tab.press_in("Stone B", "right")

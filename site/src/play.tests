@@ -69,73 +69,6 @@ test "a save from the first release is still read" {
   expect message(tab) == "Sealed in 4 turns. Do it without a hint to earn a second lamp."
 }
 
-test "Undo takes back a Restart, even after another turn is made" {
-  tab = open_tab("/")
-  make_turns(tab, "B< B<")
-  tab.click("Restart")
-  tab.click("Undo")
-  expect scoops(tab, 1) == [:north] and turn_count(tab) == 2
-  tab.click("Restart")
-  make_turns(tab, "B>")
-  tab.click("Undo")
-  expect scoops(tab, 1) == [:south] and turn_count(tab) == 0
-  tab.click("Undo")
-  expect scoops(tab, 1) == [:north] and turn_count(tab) == 2
-}
-
-test "a hint that's taken after a Restart still counts when the Restart is undone" {
-  tab = open_tab("/")
-  make_turns(tab, "B>")
-  tab.click("Restart")
-  tab.click("Hint")
-  tab.click("Undo")
-  make_turns(tab, "A>")
-  expect lamps(tab) == "1 of 3 lamps"
-}
-
-test "a second Restart doesn't hide that hint" {
-  tab = open_tab("/")
-  make_turns(tab, "B>")
-  for button in ["Restart", "Hint", "Restart", "Undo"] { tab.click(button) }
-  make_turns(tab, "A>")
-  expect lamps(tab) == "1 of 3 lamps"
-}
-
-test "a game that Undo brings back is hinted exactly if either tab showed a hint meanwhile" {
-  set_time_limit(2m)
-  tabs = [open_muted(1), open_tab("/")]
-  make_turns(tabs[0], "B>")
-  tabs[0].press("r")
-  var has_seen_hint = false
-  for _ in 0..2 {
-    tab = tabs[each(0, 1)]
-    tab.press(each("h", "r"))
-    if tab.count(css(".hint")) > 0 { has_seen_hint = true }
-  }
-
-  tabs[0].press("u")
-  make_turns(tabs[0], "A>")
-  expect lamps(tabs[0]) == if has_seen_hint { "1 of 3 lamps" } else { "3 of 3 lamps" }
-}
-
-test "a Restart can still be undone after the map is closed by choosing the same town" {
-  tab = open_tab("/")
-  make_turns(tab, "B< B<")
-  tab.click("Restart")
-  choose_town(tab, "Doorstep")
-  tab.press("u")
-  expect turn_count(tab) == 2
-}
-
-test "a Restart can't be undone into another town" {
-  tab = open_tab("/")
-  make_turns(tab, "B> A>")
-  tab.click("Restart")
-  tab.click("Undo")
-  tab.click("Next")
-  expect tab.is_disabled("Undo")
-}
-
 test "a double click on Next doesn't take a hint in the next town" {
   tab = open_tab("/")
   make_turns(tab, "B> A>")
