@@ -146,13 +146,3 @@ test "the help shows both kinds of rope" {
   expect tab.texts(css("figure:has(.rope-crossed) figcaption"))
     == ["A crossed rope turns them opposite ways."]
 }
-
-test "sound stays off once it's turned off" {
-  tab = open_tab("/")
-  expect tab.attribute("Sound", "aria-pressed") == "true"
-  tab.click("Sound")
-  tab.reload()
-  expect tab.attribute("Sound", "aria-pressed") == "false"
-  tab.press("m")
-  expect tab.attribute("Sound", "aria-pressed") == "true"
-}

@@ -1,11 +1,12 @@
 // Saves that can't be read, in part or at all.
 import json
-import test_tabs { BrowserTab, css }
+import test_tabs { BrowserTab, css, open_tab }
 import ./helpers {
-  all_lost_warning, choose_town, damage_warning, lamps, make_turns, open_muted, open_with,
-  partly_lost_warning, tally, total, turn_count,
+  all_lost_warning, choose_town, damage_warning, lamps, make_turns, open_muted, open_page,
+  open_with, partly_lost_warning, scoops, tally, total, town_label, turn_count,
 }
-import ./rules/progress { Progress }
+import ./rules/progress { Attempt, Progress }
+import ./rules/samples { clockwise }
 
 with test_tabs
 
@@ -42,14 +43,53 @@ test "four lamps in one town cost no other town its lamps" {
   expect damage_warning(tab) == partly_lost_warning and lamps_on_map(tab) == "030"
 }
 
-test "a save that can't be split into entries starts afresh, and the player is told" {
-  save = each("[", "", "7", "null", `{"town":2,"lamps":[[1,3]`)
+test "a save with no entry that can be read starts afresh, and the player is told" {
+  save = each("[", "", "7", "null", `{"town":2,"lamps":[[1,3]`, `{"lamps":[[1,4]]}`, `{"town":-1}`)
   tab = open_with(save)
-  expect tab.has_text(css("h2"), "Doorstep")
+  expect tab.has_text(css("h2"), "Doorstep") and lamps(tab) == "0 of 3 lamps"
   expect damage_warning(tab) == all_lost_warning and lamps_on_map(tab) == "000"
-  choose_town(tab, "Three Sisters")
+  if each(true, false) {
+    choose_town(tab, "Three Sisters")
+  } else {
+    make_turns(tab, "B> A>")
+    expect lamps(tab) == "3 of 3 lamps"
+  }
+
   tab.reload()
   expect damage_warning(tab) == "" and tab.stored(:local, "progress.unread") == save
+}
+
+// It's written out, so that a change to the river towns' ids can't go unnoticed.
+test "a river town's damaged entry costs only itself, as does one for a river town that isn't there" {
+  junk = each("[1000000002,4]", "[1000000000,3]", "[1001000000,3]", "[1000002,3]")
+  attempts = `[[1000000001,{"turns":[{"stone":2,"way":"clockwise"}],"is_hinted":false}]]`
+  save = `{"town":1000000001,"attempts":` + attempts + `,"lamps":[[1000000001,2],` + junk + "]}"
+  tab = open_page("/", save: save)
+  expect town_label(tab) == "Town R1" and turn_count(tab) == 1 and lamps(tab) == "2 of 3 lamps"
+  expect damage_warning(tab) == partly_lost_warning
+  expect total(tab) == "2 lamps lit"
+}
+
+test "turns in a save that the rules refuse are left out" {
+  tab = open_tab("/")
+  turns = [0, 7, -1, 1].map(stone => clockwise(stone))
+  var forged = Progress {}
+  forged.record(1, Attempt { turns }, 0, :played_on)
+  tab.store(:local, "progress", json.encode(forged))
+  tab.reload()
+  expect tally(tab) == ["1 of 1", "1", "2"] and scoops(tab, 1) == [:west]
+}
+
+test "a visit to a sealed town lights the lamps that a damaged save had lost" {
+  turns = `[{"stone":1,"way":"clockwise"},{"stone":0,"way":"clockwise"}]`
+  save = `{"town":2,"attempts":[[1,{"turns":` + turns + `}]],"lamps":[[1,4]]}`
+  is_linked = each(true, false)
+  tab = open_with(save, address: if is_linked { "/?town=1" } else { "/" })
+  if not is_linked { choose_town(tab, "Doorstep") }
+  expect lamps(tab) == "3 of 3 lamps"
+  tab.click("Next")
+  tab.reload()
+  expect total(tab) == "3 lamps lit"
 }
 
 test "a first visit has no warning, and nor has a good save from an earlier version" {

@@ -1,5 +1,5 @@
 // What becomes of a save that there was no room for.
-import test_tabs { open_tab }
+import test_tabs { css, open_tab }
 import ./helpers {
   choose_town, lamps, make_turns, open_muted, tally, total, turn_count, warns_of_failure,
 }
@@ -23,14 +23,18 @@ test "a tab goes on saving after one failure, though another tab has saved meanw
   expect tally(tab) == ["0 of 1", "2", "2"]
 }
 
-test "each failure warns, and the next save keeps both tabs' games" {
+test "each failure warns but play goes on, and the next save keeps both tabs' games" {
   tab = open_muted(1)
   tab.set_storage_full(true)
   make_turns(tab, "B>")
-  tab.click("Dismiss")
-  expect not warns_of_failure(tab)
+  if each(true, false) {
+    tab.click("Dismiss")
+    expect not warns_of_failure(tab)
+  }
+
   make_turns(tab, "A>")
   expect warns_of_failure(tab)
+  expect tab.count(css(".rooms.lit")) == 1 and tally(tab) == ["0 of 1", "2", "2"]
   tab.set_storage_full(false)
   make_turns(open_tab("/?town=2"), "A< B> B> C>")
   tab.click("Next")
@@ -58,6 +62,31 @@ test "the sound's switch is a save like any other" {
   tab.reload()
   expect tab.attribute("Sound", "aria-pressed") == "{not is_switched_back}"
   expect total(tab) == "3 lamps lit"
+}
+
+test "turns that there was no room to save stay on the screen when another tab saves" {
+  (full, other) = (open_tab("/?town=2"), open_tab("/?town=1"))
+  full.set_storage_full(true)
+  make_turns(full, "A< B>")
+  full.set_storage_full(false)
+  make_turns(other, "B>")
+  expect turn_count(full) == 2
+}
+
+test "a game that there was no room to put aside still comes back, even after another tab saves" {
+  (full, other) = (open_muted(2), open_tab("/?town=1"))
+  make_turns(full, "A<")
+  full.set_storage_full(true)
+  make_turns(full, "B> B>")
+  full.click("Restart")
+  make_turns(full, "A>")
+  if each(false, true) {
+    full.set_storage_full(false)
+    make_turns(other, "B>")
+  }
+
+  for _ in 0..2 { full.click("Undo") }
+  expect turn_count(full) == 3
 }
 
 test "of two games in one town, the later save's stands, with the best lamps" {

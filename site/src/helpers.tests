@@ -13,7 +13,8 @@ pub const failure_warning = "Your changes couldn't be saved on this device."
 
 pub fn link_to(town: Int) -> Text { "/?town={atlas.label(town)}" }
 
-// Opens the page in a tab that has been set up first. Tabs of one browser share their storage.
+// Opens the page in a tab that has been set up first. Tabs of one browser share their storage,
+// which stays as it is if no save is given.
 pub fn open_page(
   address: Str,
   browser: Str = "tab",

@@ -1,8 +1,8 @@
 // Opening the page by a link to a town, or to one that doesn't exist.
 import test_tabs { css, open_tab }
 import ./helpers {
-  all_lost_warning, choose_town, damage_warning, lamps, make_turns, message, open_muted, open_page,
-  open_with, partly_lost_warning, tally, total, town_label, turn_count,
+  all_lost_warning, damage_warning, lamps, make_turns, message, open_muted, open_page, open_with,
+  partly_lost_warning, tally, total, town_label, turn_count,
 }
 import ./rules/atlas { river }
 
@@ -16,14 +16,26 @@ test "a good link makes its town the last one played, even before a turn" {
   expect tab.has_text(css("h2"), name) and not message(tab).contains("no such town")
 }
 
-test "a link to a town that doesn't exist says so, and shows the last town at its own address" {
-  tab = open_muted(river(2))
-  tab.visit("/?town={each("r0", "r1000000", "0", "well", "", "1000000", "{river(1)}")}")
-  expect town_label(tab) == "Town R2" and tab.address().ends_with("/?town=r2")
-  expect message(tab) == "There's no such town, so here is Eel Trap instead."
+test "a link to a town that doesn't exist says so, and shows the last town or else the first" {
+  set_time_limit(2m)
+  link = each("r0", "r1000000", "0", "-3", "x", "well", "", "1000000", "{river(1)}", "9".repeat(20))
+  (label, name, free_turn, saying) = each(
+    (
+      "1",
+      "Doorstep",
+      "B>",
+      "Cover the tunnel. A stone turns only while its neighbors face it with a scoop.",
+    ),
+    ("R2", "Eel Trap", "A>", "A crossed rope turns its two stones opposite ways."),
+  )
+  if label == "R2" { open_muted(river(2)).close() }
+  tab = open_with(none, address: "/?town={link}")
+  expect town_label(tab) == "Town {label}" and tab.has_text(css("h2"), name)
+  expect tab.address().ends_with("/?town={label.lower_ascii()}")
+  expect message(tab) == "There's no such town, so here is {name} instead."
   expect damage_warning(tab) == ""
-  if each(true, false) { tab.reload() } else { make_turns(tab, "A>") }
-  expect message(tab) == "A crossed rope turns its two stones opposite ways."
+  if each(true, false) { tab.reload() } else { make_turns(tab, free_turn) }
+  expect message(tab) == saying
 }
 
 test "a link keeps its town's game, its hint and the game that was put aside" {
@@ -58,16 +70,4 @@ test "a bad link and a damaged save are each reported" {
 test "a link opens its town when there's no room to save" {
   tab = open_page("/?town=r2", save: "[", is_full: true)
   expect tally(tab) == ["3 of 3", "0", "8"] and damage_warning(tab) == all_lost_warning
-}
-
-test "a visit to a sealed town lights the lamps that a damaged save had lost" {
-  turns = `[{"stone":1,"way":"clockwise"},{"stone":0,"way":"clockwise"}]`
-  save = `{"town":2,"attempts":[[1,{"turns":` + turns + `}]],"lamps":[[1,4]]}`
-  is_linked = each(true, false)
-  tab = open_with(save, address: if is_linked { "/?town=1" } else { "/" })
-  if not is_linked { choose_town(tab, "Doorstep") }
-  expect lamps(tab) == "3 of 3 lamps"
-  tab.click("Next")
-  tab.reload()
-  expect total(tab) == "3 lamps lit"
 }

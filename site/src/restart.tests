@@ -150,19 +150,3 @@ test "a sealed game comes back in another tab, with its own hint" {
     == "The earlier game is back. Sealed in 2 turns. Do it without a hint to earn a second lamp."
   expect turn_count(first) == 2
 }
-
-test "a game that there was no room to put aside still comes back, even after another tab saves" {
-  (full, other) = (open_muted(2), open_tab("/?town=1"))
-  make_turns(full, "A<")
-  full.set_storage_full(true)
-  make_turns(full, "B> B>")
-  full.click("Restart")
-  make_turns(full, "A>")
-  if each(false, true) {
-    full.set_storage_full(false)
-    make_turns(other, "B>")
-  }
-
-  for _ in 0..2 { full.click("Undo") }
-  expect turn_count(full) == 3
-}
