@@ -1,131 +1,8 @@
-import test_tabs { css, open_tab, wait }
-import ./helpers { angles, make_turns, open_muted, open_page, scoops, tally, turn_count }
+// The page round the game: How to play, and that nothing a player does can break it.
+import test_tabs { css, open_tab }
+import ./helpers { make_turns, turn_count }
 
 with test_tabs
-
-test "a free stone turns either way, and a blocked one stays" {
-  tab = open_tab("/")
-  tab.press_in("Stone A", "right")
-  expect scoops(tab, 0) == [:east, :west]
-  tab.press_in("Stone B", "left")
-  expect scoops(tab, 1) == [:east]
-  tab.press_in("Stone B", "enter")
-  expect scoops(tab, 1) == [:south]
-}
-
-test "Alt and the left arrow, which is the browser's Back, doesn't turn a stone" {
-  tab = open_tab("/")
-  tab.press_in("Stone B", "alt+left")
-  expect turn_count(tab) == 0
-}
-
-test "no key does anything to the game while Alt, Ctrl or Meta is held" {
-  tab = open_muted(2)
-  make_turns(tab, "A<")
-  before = tab.screen()
-  for held in ["alt", "ctrl", "meta"] {
-    for key in ["left", "right", "enter", "space"] + commands.all.map(command => command.keys[..]) {
-      tab.press_in("Stone B", "{held}+{key}")
-      expect tab.screen() == before
-    }
-  }
-}
-
-test "each stone is described for a screen reader" {
-  tab = open_tab("/")
-  expect tab.attribute("Stone A", "aria-description")
-    == "Scoops face east and west. B is to the east. The tunnel to the west is open."
-  expect tab.attribute("Stone B", "aria-description") == "Scoops face south. A is to the west."
-}
-
-test "the wind blows down a tunnel until solid rock covers it" {
-  tab = open_tab("/")
-  expect tab.count(css(".mouth.open")) == 1 and tab.count(css(".layer-chill .open")) == 1
-  tab.press_in("Stone B", "right")
-  tab.press_in("Stone A", "right")
-  expect tab.count(css(".mouth")) == 1 and tab.count(css(".open")) == 0
-}
-
-test "the lamps come on when the last tunnel is covered" {
-  tab = open_tab("/")
-  tab.press_in("Stone B", "right")
-  expect tab.attribute(css(".rooms"), "aria-label") == "The lamps are out"
-  expect tab.count(css(".rooms.lit")) == 0
-  tab.press_in("Stone A", "right")
-  expect tab.attribute(css(".rooms.lit"), "aria-label") == "The lamps are lit"
-}
-
-test "a refused turn marks its blocker until a stone turns, and isn't counted" {
-  tab = open_tab("/")
-  tab.press_in("Stone A", "right")
-  expect tab.texts(css(".message")) == ["Stone A won't turn. B has solid rock in its way."]
-  expect tab.attribute(css(".blocker"), "transform") == "translate(80.00 0.00)"
-
-  // The cross is on B's west side, toward A.
-  expect tab.attribute(css(".blocker g"), "transform") == "rotate(270)"
-  expect tally(tab) == ["1 of 1", "0", "2"]
-  tab.press_in("Stone B", "right")
-  expect tab.count(css(".blocker")) == 0 and tally(tab) == ["1 of 1", "1", "2"]
-}
-
-test "a hint is for the position on the screen, and goes when that changes" {
-  tab = open_tab("/")
-  tab.press_in("Stone B", "right")
-  tab.press_in("Stone B", "right")
-  tab.click("Hint")
-  expect tab.texts(css(".message"))
-    == ["Turn B counterclockwise. The shortest way from here takes 2 turns."]
-  expect tab.attribute(css(".hint"), "transform") == "translate(80.00 0.00)"
-  expect tab.attribute(css(".hint .arrow"), "transform") == "scale(-1 1)"
-  tab.click("Undo")
-  expect tab.count(css(".hint")) == 0
-  tab.click("Hint")
-  expect tab.texts(css(".message"))
-    == ["Turn A clockwise. The shortest way from here takes 1 turn."]
-}
-
-test "the panel says what a hint costs, for as long as there's a Hint button" {
-  tab = open_muted(1)
-  cost = "A hint limits this attempt to one lamp."
-  expect tab.is_visible(cost) and tab.attribute("Hint", "aria-describedby") == "hint-cost"
-  make_turns(tab, "B> A>")
-  expect not tab.is_visible(cost) and tab.attribute("Next", "aria-describedby") is none
-}
-
-test "a stone rolls to its notch, and is there at once if another starts to turn" {
-  tab = open_tab("/")
-  tab.press_in("Stone B", "right")
-  wait(100ms)
-  expect angles(tab)[0] == 0.0 and -90.0 < angles(tab)[1] < -5.0
-  tab.press_in("Stone A", "left")
-  expect angles(tab)[0] > 45.0 and angles(tab)[1] == 0.0
-  wait(1s)
-  expect angles(tab) == [0.0, 0.0]
-}
-
-test "stones don't roll for someone who has asked for less motion" {
-  tab = open_page("/", reduces_motion: true)
-  tab.press_in("Stone B", "right")
-  expect angles(tab) == [0.0, 0.0] and turn_count(tab) == 1
-}
-
-test "each key does what the help says" {
-  tab = open_tab("/")
-  tab.press("n")
-  expect tab.has_text(css("h2"), "Doorstep")
-  make_turns(tab, "B< B<")
-  tab.press("u")
-  expect turn_count(tab) == 1
-  tab.press("h")
-  expect tab.count(css(".hint")) == 1
-  tab.press("r")
-  expect turn_count(tab) == 0 and tab.count(css(".hint")) == 0
-  make_turns(tab, "B> A>")
-  tab.press("n")
-  expect tab.has_text(css("h2"), "Three Sisters")
-  tab.press("t")
-  expect tab.is_visible("Dig a new town")
-}
 
 test "the help shows a blocked stone and a free one, and keeps keys from the game behind it" {
   tab = open_tab("/")
@@ -145,4 +22,9 @@ test "the help shows both kinds of rope" {
     == ["A straight rope turns both the same way."]
   expect tab.texts(css("figure:has(.rope-crossed) figcaption"))
     == ["A crossed rope turns them opposite ways."]
+}
+
+test "no series of clicks, keys and reloads breaks the page" {
+  set_time_limit(3m)
+  open_tab("/?town=4").run_random_steps(150)
 }

@@ -1,6 +1,6 @@
 // Whole games, judged only by what the page draws and says.
 import random
-import test_tabs { BrowserTab, css, open_tab, wait }
+import test_tabs { BrowserTab, css, wait }
 import ./helpers {
   angles, fewest_turns, is_inside, lamps, make_turns, message, open_muted, open_page, open_tunnels,
   position, scoops, turn_count,
@@ -117,11 +117,6 @@ test "in aimless play, the marks and tunnels agree with the stones, and hints st
   }
 
   expect follow_hints(tab) > 0
-}
-
-test "no series of clicks, keys and reloads breaks the page" {
-  set_time_limit(3m)
-  open_tab("/?town=4").run_random_steps(150)
 }
 
 test "the stones and the buttons are all in view, in any shape of window" {

@@ -1,9 +1,40 @@
-// Keys that are held down, or pressed once too often.
-import test_tabs { BrowserTab, css, wait }
+// The keyboard: what each key does, and keys that are held down or pressed once too often.
+import test_tabs { BrowserTab, css, open_tab, wait }
 import ./commands
 import ./helpers { lamps, make_turns, open_muted, tally, turn_count }
 
 with test_tabs
+
+test "each key does what the help says" {
+  tab = open_tab("/")
+  tab.press("n")
+  expect tab.has_text(css("h2"), "Doorstep")
+  make_turns(tab, "B< B<")
+  tab.press("u")
+  expect turn_count(tab) == 1
+  tab.press("h")
+  expect tab.count(css(".hint")) == 1
+  tab.press("r")
+  expect turn_count(tab) == 0 and tab.count(css(".hint")) == 0
+  make_turns(tab, "B> A>")
+  tab.press("n")
+  expect tab.has_text(css("h2"), "Three Sisters")
+  tab.press("t")
+  expect tab.is_visible("Dig a new town")
+}
+
+test "no key does anything to the game while Alt, Ctrl or Meta is held, as for the browser's Back" {
+  (town, turns) = each((1, ""), (2, "A<"))
+  tab = open_muted(town)
+  make_turns(tab, turns)
+  before = tab.screen()
+  for held in ["alt", "ctrl", "meta"] {
+    for key in ["left", "right", "enter", "space"] + commands.all.map(command => command.keys[..]) {
+      tab.press_in("Stone B", "{held}+{key}")
+      expect tab.screen() == before and turn_count(tab) == turns.words().list().size
+    }
+  }
+}
 
 fn hold(tab: BrowserTab, key: Str) {
   tab.key_down(key)
@@ -61,39 +92,39 @@ test "a key that's held on Undo undoes once, and each quick press or click count
   expect turn_count(tab) == 1
 }
 
-test "Enter or Space on Next, twice or held, takes no hint in the next town" {
+test "however Next is pressed, no Enter or Space after it changes the next town, in any state" {
+  set_time_limit(2m)
   tab = open_muted(1)
+  solution = ["A<", "B>", "B>", "C>"]
+
+  // With none, the next town has never been visited.
+  made: Int? = each(none, 0, 1, 4)
+  if made is some(count) {
+    tab.visit("/?town=2")
+    make_turns(tab, solution[..count].join(" "))
+    tab.visit("/?town=1")
+  }
+
   make_turns(tab, "B> A>")
-  tab.focus("Next")
-  key = each("enter", "space")
-  is_held = each(false, true)
-  if is_held {
-    hold(tab, key)
+  first = each("enter", "space", "n", "click")
+  if first == "click" {
+    tab.click("Next")
   } else {
-    for _ in 0..2 { tab.press(key) }
+    tab.focus("Next")
+    if first != "n" and each(true, false) { hold(tab, first) } else { tab.press(first) }
   }
 
   expect tab.has_text(css("h2"), "Three Sisters")
-  expect turn_count(tab) == 0 and tab.count(css(".hint")) == 0
-  make_turns(tab, "A< B> B> C>")
-  expect lamps(tab) == "3 of 3 lamps"
-}
-
-test "however Next is pressed, no Enter or Space after it changes the next town, in any state" {
-  set_time_limit(2m)
-  tab = open_muted(2)
-  make_turns(tab, each("", "A<", "A< B> B> C>"))
-  tab.visit("/?town=1")
-  make_turns(tab, "B> A>")
-  first = each("enter", "space", "n", "click")
-  if first == "click" { tab.click("Next") } else { tab.press_in("Next", first) }
-  expect tab.has_text(css("h2"), "Three Sisters")
+  expect turn_count(tab) == (made else 0) and tab.count(css(".hint")) == 0
   arrived = (tab.screen(), tab.stored(:local, "progress"))
-  for key in ["enter", "space"] {
+  for key in if first == "space" { ["space", "enter"] } else { ["enter", "space"] } {
     tab.press(key)
     hold(tab, key)
     expect (tab.screen(), tab.stored(:local, "progress")) == arrived
   }
+
+  make_turns(tab, solution[(made else 0)..].join(" "))
+  expect lamps(tab) == "3 of 3 lamps"
 }
 
 test "straight after Next, a hint can still be asked for in every way" {

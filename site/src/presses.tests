@@ -1,5 +1,5 @@
-// Presses that weren't made on what they come to land on.
-import test_tabs { css, wait }
+// Clicks and drags that weren't made on what they come to land on. Such keys are in keys.tests.
+import test_tabs { css, open_tab, wait }
 import ./helpers { drag_round, make_turns, open_muted, point, turn_count }
 
 with test_tabs
@@ -24,4 +24,11 @@ test "a press that began in the last town does nothing to the next" {
   drag_round(tab, "Stone B", 90.0)
   tab.pointer_up()
   expect turn_count(tab) == 2
+}
+
+test "a double click on Next doesn't take a hint in the next town" {
+  tab = open_tab("/")
+  make_turns(tab, "B> A>")
+  tab.double_click(css(".buttons button:last-of-type"))
+  expect tab.has_text(css("h2"), "Three Sisters") and tab.count(css(".hint")) == 0
 }
