@@ -1,3 +1,4 @@
+// The map: the towns that it lists and digs, and how it fits the window.
 import test_tabs { BrowserTab, css, open_tab, wait }
 import ./helpers {
   choose_town, fewest_turns, is_inside, make_turns, open_muted, open_page, position, tally,

@@ -1,3 +1,4 @@
+// Where the warnings go on the screen. When they come is in damage.tests and failed_saves.tests.
 import test_tabs { BrowserTab, css, wait }
 import ./helpers {
   choose_town, failure_warning, link_to, make_turns, open_page, turn_count, warns_of_failure,
