@@ -1,6 +1,7 @@
 """Plays the built page in Chromium, in real time, for the scripts beside this file.
 
-A page test can't act while the page is busy, since each of its steps waits for the page.
+A page test can't act while the page is busy, since each of its steps waits for the page. Nor does it
+have every kind of click.
 """
 import contextlib
 import functools

@@ -43,6 +43,25 @@ test "four lamps in one town cost no other town its lamps" {
   expect damage_warning(tab) == partly_lost_warning and lamps_on_map(tab) == "030"
 }
 
+test "a null in place of the games is damage, and the text is kept at the next save" {
+  save = `{"town":2,"attempts":null,"lamps":[[1,3]]}`
+  tab = open_with(save)
+  expect town_label(tab) == "Town 2" and damage_warning(tab) == partly_lost_warning
+  expect total(tab) == "3 lamps lit"
+  make_turns(tab, "A<")
+  expect damage_warning(tab) == "" and tab.stored(:local, "progress.unread") == save
+}
+
+test "three damaged entries cost none of the good ones beside them" {
+  attempts = `[[1,{"turns":[{"stone":1,"way":"clockwise"}]}],[2,7]]`
+  tab = open_with(`{"town":0,"attempts":` + attempts + `,"lamps":[[2,9],[3,2]]}`)
+  expect town_label(tab) == "Town 1" and turn_count(tab) == 1
+  expect damage_warning(tab) == partly_lost_warning and total(tab) == "2 lamps lit"
+  make_turns(tab, "A>")
+  tab.reload()
+  expect damage_warning(tab) == "" and total(tab) == "5 lamps lit"
+}
+
 test "a save with no entry that can be read starts afresh, and the player is told" {
   save = each("[", "", "7", "null", `{"town":2,"lamps":[[1,3]`, `{"lamps":[[1,4]]}`, `{"town":-1}`)
   tab = open_with(save)

@@ -24,6 +24,7 @@ pub fn open_page(
   size: (Int, Int)? = none,
   has_touch: Bool = false,
   reduces_motion: Bool = false,
+  is_hidden: Bool = false,
 ) -> BrowserTab {
   tab = open_blank_tab(browser: browser)
   if save is not none { tab.store(:local, "progress", save) }
@@ -32,6 +33,7 @@ pub fn open_page(
   if has_touch { tab.add_touch_screen() }
   if size is some((width, height)) { tab.resize(width, height) }
   if reduces_motion { tab.set_reduced_motion(true) }
+  if is_hidden { tab.hide() }
   tab.visit(address)
   tab
 }

@@ -1,7 +1,7 @@
 // The keyboard: what each key does, and keys that are held down or pressed once too often.
 import test_tabs { BrowserTab, css, open_tab, wait }
 import ./commands
-import ./helpers { lamps, make_turns, open_muted, tally, turn_count }
+import ./helpers { lamps, make_turns, message, open_muted, open_page, tally, turn_count }
 
 with test_tabs
 
@@ -210,4 +210,12 @@ test "a held Tab goes on from stone to stone" {
   tab.key_down("tab")
   tab.key_repeat("tab")
   expect tab.is_focused("Stone C")
+}
+
+test "a page that opened in a hidden tab takes the first key once it's shown" {
+  tab = open_page("/?town=1", is_hidden: true)
+  wait(3s)
+  tab.show()
+  tab.press("h")
+  expect message(tab) == "Turn B clockwise. The shortest way from here takes 2 turns."
 }

@@ -1,8 +1,8 @@
 // Opening the page by a link to a town, or to one that doesn't exist.
 import test_tabs { css, open_tab }
 import ./helpers {
-  all_lost_warning, damage_warning, lamps, make_turns, message, open_muted, open_page, open_with,
-  partly_lost_warning, tally, total, town_label, turn_count,
+  all_lost_warning, damage_warning, fewest_turns, lamps, make_turns, message, open_muted, open_page,
+  open_with, partly_lost_warning, tally, total, town_label, turn_count,
 }
 import ./rules/atlas { river }
 
@@ -14,6 +14,17 @@ test "a good link makes its town the last one played, even before a turn" {
   expect not message(tab).contains("no such town")
   tab.visit("/")
   expect tab.has_text(css("h2"), name) and not message(tab).contains("no such town")
+}
+
+test "a link may have leading zeros, and Next goes on from a dug town to the next number" {
+  set_time_limit(2m)
+  tab = open_with(none, address: "/?town=019")
+  expect town_label(tab) == "Town 19" and tab.has_text(css("h2"), "Juniper Cellar")
+  expect fewest_turns(tab) == 15
+  make_turns(tab, "B> B> F> E< B> A> D< C< D> A> B< E> B> A> F>")
+  tab.press("n")
+  expect town_label(tab) == "Town 20" and tab.has_text(css("h2"), "Moth Stair")
+  expect tab.address().ends_with("/?town=20") and tally(tab) == ["3 of 5", "0", "13"]
 }
 
 test "a link to a town that doesn't exist says so, and shows the last town or else the first" {
@@ -59,6 +70,18 @@ test "a link doesn't hide that the save was damaged, and still makes its town th
   if each(true, false) { tab.visit("/") } else { make_turns(tab, "A>") }
   expect town_label(tab) == "Town R2" and damage_warning(tab) == ""
   expect total(tab) == "{lit} lamps lit"
+}
+
+test "the damage that a link found is reported until progress is next saved" {
+  tab = open_with("[", address: "/?town=1")
+  for _ in 0..2 { tab.press("m") }
+  expect damage_warning(tab) == all_lost_warning
+  tab.set_storage_full(true)
+  make_turns(tab, "B>")
+  expect damage_warning(tab) == all_lost_warning
+  tab.set_storage_full(false)
+  tab.press(each("m", "h"))
+  expect damage_warning(tab) == ""
 }
 
 test "a bad link and a damaged save are each reported" {

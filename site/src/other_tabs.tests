@@ -50,3 +50,11 @@ test "two tabs in a river town show the same game, and leave the town of that nu
   expect turn_count(second) == 3 and position(second) == position(first)
   expect turn_count(plain) == 0
 }
+
+test "the sound's switch in either tab is the switch for both" {
+  tabs = [open_tab("/?town=1"), open_tab("/?town=2")]
+  for (switched, is_on) in [(0, false), (1, true)] {
+    tabs[switched].press("m")
+    expect tabs.all(tab => tab.attribute("Sound", "aria-pressed") == "{is_on}")
+  }
+}

@@ -111,4 +111,7 @@ test "lamps are earned for sealing, for doing it unaided and for the fewest turn
   tab.click("Restart")
   make_turns(tab, "B< B< B< A>")
   expect lamps(tab) == "3 of 3 lamps"
+
+  // README.md gives this as a limit, since the town has that lamp already.
+  expect message(tab) == "Sealed in 4 turns. Do it in 2 to earn the third lamp."
 }

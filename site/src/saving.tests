@@ -1,8 +1,8 @@
 // What a good save keeps, through reloads and visits to other towns.
 import test_tabs { css, open_tab }
 import ./helpers {
-  choose_town, lamps, make_turns, message, open_muted, open_page, position, scoops, spelled, tally,
-  turn_count,
+  choose_town, lamps, make_turns, message, open_muted, open_page, open_tunnels, position, scoops,
+  spelled, tally, turn_count,
 }
 import ./rules/atlas
 
@@ -21,6 +21,18 @@ test "a reload keeps the town, the position, the turns to undo, and that a hint 
   expect tab.has_text(css("h2"), "Three Sisters") and scoops(tab, 0) == [:east, :south]
   tab.click("Undo")
   expect scoops(tab, 0) == [:south, :west] and tally(tab) == ["3 of 3", "0", "4"]
+}
+
+test "choosing the same town on the map keeps its game, and clears a hint but still counts it" {
+  tab = open_muted(2)
+  make_turns(tab, "A<")
+  tab.click("Hint")
+  expect tab.count(css(".hint")) == 1 and message(tab).starts_with("Turn B clockwise.")
+  choose_town(tab, "Three Sisters")
+  expect turn_count(tab) == 1 and tab.count(css(".hint")) == 0
+  expect message(tab) == "Find the one stone that is free, and work outward from it."
+  make_turns(tab, "B> B> C>")
+  expect open_tunnels(tab) == "0 of 3" and lamps(tab) == "1 of 3 lamps"
 }
 
 test "a long game comes back whole, after a reload and after a visit to another town" {
