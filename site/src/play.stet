@@ -4,8 +4,8 @@ import storage
 import ./motion
 import ./presses
 import ./rules/atlas
+import ./rules/backlog { Change, Snapshot }
 import ./rules/board { Turn }
-import ./rules/changes { Change, Play }
 import ./rules/game { Game, Hint }
 import ./rules/progress { Attempt, Origin }
 import ./rules/town { Town }
@@ -129,8 +129,9 @@ fn show(town: Town, attempt: Attempt) {
 // If the game is as it was, saving it later mustn't replace one that another tab has played since.
 fn save(origin: Origin) {
   attempt = current_attempt()
-  play: Play? = if attempt == attempt_in(@town_id) { none } else { Play { attempt, origin } }
-  saving.save(Change { town: @town_id, earned: @lamps_earned, play })
+  is_new = attempt != attempt_in(@town_id)
+  snapshot: Snapshot? = if is_new { Snapshot { attempt, origin } } else { none }
+  saving.save(Change { town: @town_id, earned: @lamps_earned, snapshot })
 }
 
 fn current_attempt() -> Attempt { Attempt.of(@game, @is_hinted) }

@@ -1,8 +1,8 @@
 // What the browser keeps, and what this tab hasn't yet been able to save there.
 import storage
-import ./rules/changes { Change }
+import ./rules/backlog { Change }
 import ./rules/progress { Progress }
-import ./rules/saves
+import ./rules/save_reader
 
 pub type Loss = some_progress | all_progress
 
@@ -12,7 +12,9 @@ pub const save_key = "progress"
 
 // This slot is only for writing, since it stops reading once a save has failed. When it replaces a
 // damaged text, it keeps that under "progress.unread".
-live slot = storage.slot(save_key, Progress {}, from_text: saves.read_whole, shows_notice: false)
+live slot =
+  storage.slot(save_key, Progress {}, from_text: save_reader.read_whole, shows_notice: false)
+
 live sound = storage.slot("sound", true, shows_notice: false)
 
 var stored = read(Storage.get(:local, save_key), Progress {})
@@ -24,7 +26,7 @@ pub var warns_of_failure = false
 // A link writes a good save before the player could read of the damage, so this outlasts that one.
 var loss_at_opening: Loss? = none
 
-pub live saved = changes.made_on(@stored.progress, @unsaved)
+pub live saved = backlog.made_on(@stored.progress, @unsaved)
 pub live is_sound_on = @sound.value
 
 pub live loss: Loss? = if @loss_at_opening is not none or not @stored.is_damaged {
@@ -37,8 +39,8 @@ pub live loss: Loss? = if @loss_at_opening is not none or not @stored.is_damaged
 
 fn read(text: Text?, known: Progress) -> Stored {
   found = text else return Stored {}
-  if saves.read_whole(found) is some(progress) { return Stored { text, progress } }
-  Stored { text, progress: saves.salvage(found, known), is_damaged: true }
+  if save_reader.read_whole(found) is some(progress) { return Stored { text, progress } }
+  Stored { text, progress: save_reader.salvage(found, known), is_damaged: true }
 }
 
 pub fn read_again() {
@@ -58,7 +60,7 @@ pub fn save(change: Change) {
 }
 
 // The change shows at once, and goes with the next save.
-pub fn save_later(change: Change) { changes.add(edit @unsaved, change) }
+pub fn save_later(change: Change) { backlog.add(edit @unsaved, change) }
 
 pub fn save_at_opening(change: Change) {
   found = @loss

@@ -85,19 +85,19 @@ pub fn Game.hint(self) -> Hint? {
 // There are no dead ends, since each turn can be taken back.
 proof fn stays_sealable(start: Board, turns: [Turn], solution: [Turn]) {
   require seals(start, solution)
-  claim seals(played(start, turns), way_back(turns, solution))
+  claim seals(played(start, turns), undo_and_solve(turns, solution))
 
   last = turns.last() else return
   earlier = turns[..turns.size - 1]
   stays_sealable(start, earlier, solution)
   board.turns_back(played(start, earlier), last)
-  plays_from_front(played(start, turns), last.reversed(), way_back(earlier, solution))
+  plays_from_front(played(start, turns), last.reversed(), undo_and_solve(earlier, solution))
 }
 
 // Takes back each of the turns, and then follows the solution.
-spec fn way_back(turns: [Turn], solution: [Turn]) -> [Turn] {
+spec fn undo_and_solve(turns: [Turn], solution: [Turn]) -> [Turn] {
   last = turns.last() else return solution
-  [last.reversed()] + way_back(turns[..turns.size - 1], solution)
+  [last.reversed()] + undo_and_solve(turns[..turns.size - 1], solution)
 }
 
 proof fn plays_from_front(start: Board, first: Turn, rest: [Turn]) {

@@ -1,4 +1,5 @@
-// What's remembered between visits. Towns are known by the ids that atlas.stet gives them.
+// What's remembered between visits, and what a game or a visit does to it. Towns are known by the
+// ids that atlas.stet gives them.
 import json { Json }
 import ./board { Board, Turn }
 import ./game { Game, are_allowed, is_allowed }

@@ -1,4 +1,5 @@
-// Reading a save. An entry is the last town, or one town's game, put-aside game or lamps.
+// Reads a save's text as Progress, whole or entry by entry. An entry is the last town, or one
+// town's game, put-aside game or lamps.
 import json { Json, RawJson }
 import ./atlas
 import ./progress { Progress }

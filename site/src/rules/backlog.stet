@@ -1,15 +1,16 @@
-// What a tab has to save. Changes that there was no room for wait in a list, and are made on top of
-// whatever other tabs have saved by then.
+// The changes that a tab has yet to save. Those that there was no room for wait in a list, and are
+// made on top of whatever other tabs have saved by then.
 import ./progress { Attempt, Lamps, Origin, Progress }
 
-pub data Play { attempt: Attempt, origin: Origin }
+// A town's whole game, as it stood once the player had acted.
+pub data Snapshot { attempt: Attempt, origin: Origin }
 
-// One that has no play is just a visit.
-pub data Change { town: Int, earned: Lamps = 0, play: Play? = none }
+// One that has no snapshot is just a visit.
+pub data Change { town: Int, earned: Lamps = 0, snapshot: Snapshot? = none }
 
 fn Change.make(self, edit progress: Progress) {
-  match @play {
-    some(play) => progress.record(@town, play.attempt, @earned, play.origin)
+  match @snapshot {
+    some(snapshot) => progress.record(@town, snapshot.attempt, @earned, snapshot.origin)
     none => progress.visit(@town, @earned)
   }
 }
@@ -21,8 +22,8 @@ pub fn made_on(take progress: Progress, changes: [Change]) -> Progress {
 
   // A town has the game that was last played in it here. If none was, its games are as they were.
   claim every town: Int {
-    match last_play(changes, town) {
-      some(play) => result.attempt_in(town) == play.attempt
+    match last_snapshot(changes, town) {
+      some(snapshot) => result.attempt_in(town) == snapshot.attempt
       none => result.attempt_in(town) == old progress.attempt_in(town)
         and result.put_aside.get(town) == old progress.put_aside.get(town)
     }
@@ -32,21 +33,21 @@ pub fn made_on(take progress: Progress, changes: [Change]) -> Progress {
   progress
 }
 
-spec fn last_play(changes: [Change], town: Int) -> Play? {
+spec fn last_snapshot(changes: [Change], town: Int) -> Snapshot? {
   last = changes.last() else return none
-  if last.town == town and last.play is not none { return last.play }
-  last_play(changes[..changes.size - 1], town)
+  if last.town == town and last.snapshot is not none { return last.snapshot }
+  last_snapshot(changes[..changes.size - 1], town)
 }
 
-// Each play holds a whole game, so the list doesn't keep one for every turn.
+// Each snapshot holds a whole game, so the list doesn't keep one for every turn.
 pub fn add(edit changes: List<Change>, take change: Change) {
   if changes.last() is some(last) and change.replaces(last) { _ = changes.pop() }
   changes.push(change)
 }
 
 fn Change.replaces(self, earlier: Change) -> Bool {
-  (some(play), some(before)) = (@play, earlier.play) else return false
-  keeps_hint = play.attempt.is_hinted or not before.attempt.is_hinted
+  (some(snapshot), some(before)) = (@snapshot, earlier.snapshot) else return false
+  keeps_hint = snapshot.attempt.is_hinted or not before.attempt.is_hinted
   @town == earlier.town and earlier.earned == 0 and before.origin == :played_on and keeps_hint
 }
 
