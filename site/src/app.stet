@@ -8,6 +8,7 @@ import ./play
 import ./saving
 import ./scene/scene { Scene }
 import ./town_map { TownMap }
+import ./visits
 import ./warnings { Warnings }
 
 // No handler saves but through `write`, which keeps what has failed and warns of it.
@@ -22,7 +23,7 @@ fn run(deed: Deed) {
     :undo => play.undo()
     :restart => play.restart()
     :hint => play.ask_for_hint()
-    :next => play.move_on()
+    :next => visits.move_on()
     :towns => @overlay = :towns
     :sound => saving.toggle_sound()
     :help => @overlay = :help
@@ -37,7 +38,7 @@ view Page() {
     if @listener.press(event, commands.all) is some(deed) and not event.repeat { run(deed) }
   }
 
-  if not play.has_opened { return }
+  if not visits.has_opened { return }
 
   <main class="dark" on.keydown={press(event)}>
     <header>

@@ -4,6 +4,7 @@ import ./lamps { LampRow }
 import ./play
 import ./rules/atlas
 import ./saving
+import ./visits
 import ./words
 
 pub view Panel() {
@@ -36,7 +37,7 @@ pub view Panel() {
 // of its own, and when the last town's goes, its focus passes to the panel.
 view Onward() {
   fn go_on() {
-    if play.is_sealed { play.move_on() } else { play.ask_for_hint() }
+    if play.is_sealed { visits.move_on() } else { play.ask_for_hint() }
   }
 
   <button

@@ -1,8 +1,5 @@
 // The game that's on the screen, and all that the player can do to it.
-import router
-import storage
 import ./motion
-import ./presses
 import ./rules/atlas
 import ./rules/backlog { Change, Snapshot }
 import ./rules/board { Turn }
@@ -25,10 +22,7 @@ pub type Remark =
 
 const rattle_speed = 150.0
 
-live other_tabs = storage.watch(saving.save_key, on.outside_change: catch_up())
-
-// Nothing is drawn until `open_first_town` has replaced the next four.
-pub var has_opened = false
+// Nothing is drawn until visits.stet has had `set_out` replace the next four.
 pub var town_id = 1
 pub var place = atlas.place(@town_id)
 pub var game = Game(@place.town())
@@ -55,61 +49,17 @@ tested claim if motion.rolling is not none {
 
 fn attempt_in(town: Int) -> Attempt { saving.saved.attempt_in(town) }
 
-// A link to a town comes before the one that was played last.
-task open_first_town {
-  asked = router.query("town")
-  if atlas.linked(asked else "") is some(town) {
-    await saving.hear_other_tabs()
-    saving.save_at_opening(Change { town })
-    enter(town)
-    relight()
-    return
-  }
-
-  enter(saving.saved.town)
-  if asked is not none {
-    @remark = :no_such_town
-    show_address()
-  }
-}
-
-fn show_address() {
-  router.replace("?town={atlas.label(@town_id).lower_ascii()}")
-}
-
-pub fn visit(town: Int) {
-  saving.save(Change { town })
-  enter(town)
-  relight()
-  show_address()
-}
-
-// Digging can take seconds, in which this tab hears of no other's save. So a visit is saved first,
-// and nothing is saved from here to the end of the event.
-fn enter(town: Int) {
-  claim never uses Storage.set
-
+// Puts a town on the screen with its saved game. If it has to be dug, that can take seconds.
+pub fn set_out(town: Int) {
   @town_id = town
   @place = atlas.place(town)
   show(@place.town(), attempt_in(town))
-  @has_opened = true
-  presses.wait_for_town()
 }
 
-// A sealed game earns its lamps again, if a damaged save has lost them.
-fn relight() {
-  if @lamps_earned > saving.saved.lamps_in(@town_id) {
-    saving.save_later(Change { town: @town_id, earned: @lamps_earned })
-  }
-}
+pub fn report_no_such_town() { @remark = :no_such_town }
 
-pub fn move_on() {
-  if @is_sealed { visit(atlas.after(@town_id)) }
-}
-
-// Every save writes the whole attempt, so a tab that fell behind would erase another tab's turns.
-fn catch_up() {
-  saving.read_again()
+// If the saved game is the one on the screen, its marks and its moving stones are left alone.
+pub fn show_saved_game() {
   attempt = attempt_in(@town_id)
   if attempt != current_attempt() { show(@game.town, attempt) }
 }

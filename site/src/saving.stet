@@ -63,12 +63,6 @@ pub fn read_again() {
   if text != @stored.text { @stored = read(text, @stored.progress) }
 }
 
-// A tab hears of other tabs' saves only between its tasks, and starting the page is a long one. The
-// first sleep ends that, and the second lets the saves that came in meanwhile go first.
-pub fn hear_other_tabs() {
-  for _ in 0..2 { await sleep(0s) }
-}
-
 // The change shows at once, and goes with the next save.
 pub fn save_later(change: Change) { backlog.add(edit @unsaved, change) }
 

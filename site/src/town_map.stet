@@ -9,13 +9,14 @@ import ./rules/places { named, named_river }
 import ./saving
 import ./scene/rope { Ropes }
 import ./scene/shapes
+import ./visits
 
 const depths: [Str] = ["Under the fields", "Under the roots", "Under the springs"]
 const towns_per_depth = named.size / depths.size
 
 pub view TownMap(on.close) {
   fn choose(town: Int) {
-    play.visit(town)
+    visits.go_to(town)
     on.close()
   }
 
