@@ -56,7 +56,7 @@ view Example(board: Board, children: view()) {
   <figure>
     <svg viewBox="-58 -58 196 116" aria-hidden="true">
       <Stones board={board}/>
-      <Marks remark={:refused(0, board.blockers(0))} board={board}/>
+      <Marks mark={:refused(0, board.blockers(0))} board={board}/>
     </svg>
     <figcaption>children()</figcaption>
   </figure>

@@ -70,10 +70,10 @@ view Tally() {
 view Message() {
   <p class="message" role="status">
     match play.remark {
-      some(:refused(stone, blockers)) => <span class="refusal">
+      some(:marked(:refused(stone, blockers))) => <span class="refusal">
         {words.refusal(stone, play.game.board.rope_of(stone)?.partner, blockers)}
       </span>
-      some(:hinted(hint)) => <span class="advice">{words.advice(hint)}</span>
+      some(:marked(:hinted(hint))) => <span class="advice">{words.advice(hint)}</span>
       some(:brought_back) => {
         "The earlier game is back."
         if play.is_sealed { " "<Praise/> }

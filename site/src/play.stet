@@ -1,4 +1,5 @@
-// The game that's on the screen, and all that the player can do to it.
+// The game that's on the screen, and its turns, Undo, Restart and hints. visits.stet chooses its
+// town, other_tabs.stet keeps it up to date, and scene/grip.stet makes turns out of drags.
 import ./motion
 import ./rules/atlas
 import ./rules/backlog { Change, Snapshot }
@@ -7,18 +8,17 @@ import ./rules/game { Game, Hint }
 import ./rules/progress { Attempt, Origin }
 import ./rules/town { Town }
 import ./saving
-import ./scene/drag
 import ./scene/roll { Roll }
 import ./scene/shapes { notch_degrees }
 import ./scene/swing { Swing }
 import ./sound
 
-// What the page is pointing out. It's about one position, so it goes when any stone turns.
-pub type Remark =
-  | refused(stone: Int, blockers: List<Int>)
-  | hinted(Hint)
-  | brought_back
-  | no_such_town
+// What's pointed out on the stones. It's about one position.
+pub type Mark = refused(stone: Int, blockers: List<Int>) | hinted(Hint)
+
+// What the panel says of the last thing that happened. It goes when any stone turns, when a game is
+// shown afresh, or when another takes its place.
+pub type Remark = marked(Mark) | brought_back | no_such_town
 
 const rattle_speed = 150.0
 
@@ -29,17 +29,18 @@ pub var game = Game(@place.town())
 var is_hinted = false
 pub var remark: Remark? = none
 
+pub live mark: Mark? = if @remark is some(:marked(it)) { it } else { none }
 pub live is_sealed = @game.board.is_sealed()
 pub live lamps_earned = progress.lamps_for(@game, @is_hinted)
 pub live can_undo = not @game.turns.is_empty() or saving.saved.put_aside.has(@town_id)
 pub live can_restart = not @game.turns.is_empty() or @is_hinted
 
 // A mark is never left over from another position, and a hint is never shown without counting.
-tested claim match @remark {
+tested claim match @mark {
   some(:refused(stone, blockers)) =>
     not blockers.is_empty() and blockers == @game.board.blockers(stone)
   some(:hinted(hint)) => @is_hinted and @game.hint() == hint
-  some(:brought_back | :no_such_town) | none => true
+  none => true
 }
 
 // The stones only roll back in an attempt that nothing has been done in, so never under a mark.
@@ -92,12 +93,26 @@ pub fn turn(wanted: Turn) {
   match @game.turn(wanted) {
     :turned => after_turn(wanted)
     :blocked(blockers) => {
-      @remark = :refused(wanted.stone, blockers)
-      sound.knock()
+      refuse(wanted.stone, blockers)
       motion.let_swing(Swing { stone: wanted.stone, speed: wanted.way.sign * rattle_speed })
     }
     :already_sealed => {}
   }
+}
+
+// Refuses a blocked stone before it's turned. For a free one, it takes away any earlier refusal.
+pub fn check_blockers(stone: Int) {
+  blockers = @game.board.blockers(stone)
+  if not blockers.is_empty() {
+    refuse(stone, blockers)
+  } else if @mark is some(:refused(..)) {
+    @remark = none
+  }
+}
+
+fn refuse(stone: Int, blockers: [Int]) {
+  @remark = :marked(:refused(stone, blockers))
+  sound.knock()
 }
 
 pub fn undo() {
@@ -120,32 +135,6 @@ fn after_turn(made: Turn) {
   motion.let_swing(Swing { stone: made.stone, angle })
 }
 
-pub fn begin_drag(stone: Int) {
-  if @is_sealed { return }
-  blockers = @game.board.blockers(stone)
-  if not blockers.is_empty() {
-    @remark = :refused(stone, blockers)
-    sound.knock()
-  } else if @remark is some(:refused(..)) {
-    @remark = none
-  }
-
-  motion.hold(Swing { stone })
-}
-
-pub fn finish_drag(stone: Int) {
-  if motion.held?.stone != stone { return }
-  ways = drag.notches(angle_of(stone))
-  cancel_drag(stone)
-  for way in ways { turn(Turn { stone, way }) }
-}
-
-// Lets a stone that's being dragged roll back to its notch.
-pub fn cancel_drag(stone: Int) {
-  if motion.held?.stone != stone { return }
-  motion.let_swing(Swing { stone, angle: drag.unwound(angle_of(stone)) })
-}
-
 pub fn restart() {
   claim never uses sound.grind
   claim never uses sound.knock
@@ -164,5 +153,5 @@ pub fn ask_for_hint() {
 
   // As with digging, the save comes before the search.
   save(:played_on)
-  @remark = :hinted(@game.hint() else panic("there's a hint until the town is sealed"))
+  @remark = :marked(:hinted(@game.hint() else panic("there's a hint until the town is sealed")))
 }

@@ -5,6 +5,7 @@ import ../rules/board { Stone, Turn }
 import ../rules/sides { Way }
 import ../words
 import ./drag
+import ./grip
 import ./shapes { Point }
 
 const bounds_radius = shapes.radius + 2.0
@@ -49,7 +50,7 @@ pub view Handle(index: Int, stone: Stone) {
 
   fn begin(event: PointerEvent) {
     if event.button != 0 { return }
-    play.cancel_drag(index)
+    grip.cancel(index)
     @press = Press { pointer: event.id, at: from_axle(event) }
     @was_dragged = false
   }
@@ -62,7 +63,7 @@ pub view Handle(index: Int, stone: Stone) {
     if not @was_dragged {
       if (at.x - last.at.x).hypot(at.y - last.at.y) < tap_wobble * units_per_pixel(event) { return }
       @was_dragged = true
-      play.begin_drag(index)
+      grip.begin(index)
     }
 
     motion.twist(index, drag.sweep(last.at, at))
@@ -72,7 +73,7 @@ pub view Handle(index: Int, stone: Stone) {
   fn end(event: PointerEvent, is_canceled: Bool) {
     if @press?.pointer != event.id { return }
     @press = none
-    if is_canceled { play.cancel_drag(index) } else { play.finish_drag(index) }
+    if is_canceled { grip.cancel(index) } else { grip.finish(index) }
   }
 
   // The browser sends a click at the end of a drag too. A screen reader's click has no count.
@@ -102,7 +103,7 @@ pub view Handle(index: Int, stone: Stone) {
     on.keydown.right={turn_by_key(event, :clockwise)}
     on.keydown.enter={turn_by_key(event, :clockwise)}
     on.keydown.space={turn_by_key(event, :clockwise)}
-    on.keydown.escape={play.cancel_drag(index)}
+    on.keydown.escape={grip.cancel(index)}
   >
     // The pointer is measured from this circle's box, so that the box's middle is the axle.
     <circle class="bounds" r={bounds_radius}/>

@@ -1,11 +1,11 @@
 // What's drawn over the stones to explain a refusal or to give a hint.
-import ../play { Remark }
+import ../play { Mark }
 import ../rules/board { Board, Cell, Stone, Turn }
 import ../rules/sides { Side, Way }
 import ./shapes
 
-pub view Marks(remark: Remark, board: Board) {
-  match remark {
+pub view Marks(mark: Mark, board: Board) {
+  match mark {
     :refused(stone, blockers) => {
       blocked = [stone, board.rope_of(stone)?.partner else stone].map(it => board.stones[it].cell)
       for index in blockers {
@@ -21,7 +21,6 @@ pub view Marks(remark: Remark, board: Board) {
         />
       }
     }
-    :brought_back | :no_such_town => {}
   }
 }
 

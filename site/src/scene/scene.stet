@@ -40,7 +40,7 @@ pub view Scene() {
     </g>
     <g><Ropes board={@start}/></g>
     <g>
-      if play.remark is some(remark) { <Marks remark={remark} board={board}/> }
+      if play.mark is some(mark) { <Marks mark={mark} board={board}/> }
     </g>
     for index, stone in board.stones key index { <Handle index={index} stone={stone}/> }
   </svg>
