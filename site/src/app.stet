@@ -33,7 +33,8 @@ fn run(deed: Deed) {
 view Page() {
   var listener = shortcuts.Listener()
 
-  // A key that's held acts once, or U would take back a whole game in a second.
+  // A key that's held acts once, or U would take back a whole game in a second. presses.stet lists
+  // the other guards against stray presses.
   fn press(event: KeyEvent) {
     if @listener.press(event, commands.all) is some(deed) and not event.repeat { run(deed) }
   }

@@ -33,13 +33,15 @@ pub view Panel() {
   </section>
 }
 
-// A hint costs lamps, so a second click or key on Next mustn't ask for one. Each town has a button
-// of its own, and when the last town's goes, its focus passes to the panel.
+// A hint costs lamps, so a second press on Next mustn't ask for one. presses.stet lists the other
+// guards against stray presses, none of which would stop that.
 view Onward() {
   fn go_on() {
     if play.is_sealed { visits.move_on() } else { play.ask_for_hint() }
   }
 
+  // Each town has a button of its own, and when the last town's goes, its focus passes to the
+  // panel. The count of clicks is for a triple click, whose third Stet can let by.
   <button
     key={play.town_id}
     class.primary={play.is_sealed}

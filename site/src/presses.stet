@@ -1,4 +1,24 @@
-// Drops each press that the player didn't aim at what it lands on, before any handler hears it.
+// Drops each press that began before its town was on the screen, and each repeat of a held key that
+// has strayed from what it went down on. No handler hears those, so a new control needs no guard
+// against them. Tab is let through.
+//
+// The page has four guards against stray presses, and each catches some that the others let by:
+//
+// - This file's, as when a stone is clicked while its town is dug, or an Enter that's held on the
+//   map repeats on a stone.
+// - `press` in app.stet drops the repeats of a held shortcut. They stay on their target, so they
+//   get past this file, which has to let a held arrow go on turning its stone.
+// - `Onward` in panel.stet keeps a second press on Next from landing on Hint. That's a fresh press,
+//   made once the town can be seen. Its `key` sheds the focus, against a second Enter or Space, and
+//   its count of clicks drops the third of a triple click, which Stet can let by.
+// - `forget_press` in scene/handle.stet ends a press that's still down when the town changes. This
+//   file drops the click that ends it, but doesn't hear the moves that would make it a drag.
+//
+// Stet itself presses a button only once for a held Enter, and drops the second half of a double
+// click that finds another control in its place (`stet doc PAGES.unasked`).
+//
+// So a new shortcut goes through `press`. A new control needs a guard of its own only if it takes
+// another's place, as Hint does, or if it follows the pointer's moves, as a handle does.
 import browser
 
 data KeyPress { target: EventTarget?, at: F64 }

@@ -26,6 +26,7 @@ test "a press that began in the last town does nothing to the next" {
   expect turn_count(tab) == 2
 }
 
+// test/odd_clicks.py tries a triple one.
 test "a double click on Next doesn't take a hint in the next town" {
   tab = open_tab("/")
   make_turns(tab, "B> A>")

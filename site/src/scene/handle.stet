@@ -32,7 +32,8 @@ pub view Handle(index: Int, stone: Stone) {
   var was_dragged = false
   var hovered = Way.clockwise
 
-  // A press that began in the last town can't become a drag in this one.
+  // A press that began in the last town can't become a drag in this one. presses.stet lists the
+  // other guards against stray presses, none of which hears the pointer move.
   task forget_press {
     restart on play.town_id
 
