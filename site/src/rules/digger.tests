@@ -1,5 +1,7 @@
 import ./atlas
 import ./samples { checksum_of }
+import ./sketch
+import ./survey
 import ./town { Town }
 
 test "a town that's dug can be sealed, but not quickly" {
@@ -7,7 +9,7 @@ test "a town that's dug can be sealed, but not quickly" {
   start = dig(each(19..27))
   town = Town.of(start) else panic("it can't be sealed")
   expect town.fewest_turns() >= least_turns
-  expect start.stones.sum(stone => stone.tunnels.list().size) == tunnel_count
+  expect start.stones.sum(stone => stone.tunnels.list().size) == drafts.tunnel_count
 }
 
 test "every outline is small enough to survey" {

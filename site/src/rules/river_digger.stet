@@ -2,14 +2,21 @@
 // ever climbing gets stuck too often for that, so this one sometimes keeps a change for the worse.
 import random { Rng }
 import ./board { Board, Rope, RopeKind, Stone }
-import ./digger
-import ./sides { Side, Sides }
+import ./drafts { Draft, Scooping }
 import ./sketch
-import ./survey { Draft }
-import ./town
 
 const least_turns = 20
 const most_positions = 800
+
+// More scoops make a tunnel harder to cover, and fewer make a stone get in the way more.
+const scooping = Scooping { most: 2, extra_at_tunnel: 1 }
+
+// One change in this many ties the rope afresh.
+const retie_one_in = 10
+
+// Of the changes that leave a town easier by at most so many turns, one in this many is kept.
+const most_setback = 3
+const keep_setback_one_in = 6
 
 // Together these limit how long a town can take to open.
 const rough_cuts_to_try = 3
@@ -45,7 +52,7 @@ pub const spare = sketch.board(spare_picture)
 pub fn dig(seed: Int) -> Board {
   var rng = random.new(seed)
   for _ in 0..rough_cuts_to_try {
-    stones = retied(digger.rough_cut(outlines, edit rng), edit rng)
+    stones = retied(drafts.rough_cut(outlines, edit rng), edit rng)
     if refine(stones, edit rng) is some(board) { return board }
   }
 
@@ -53,40 +60,25 @@ pub fn dig(seed: Int) -> Board {
 }
 
 fn refine(stones: [Stone], edit rng: Rng) -> Board? {
-  var kept = Draft { stones, turns: 0 }
+  var kept = Draft { stones }
   for _ in 0..changes_to_try {
-    draft = judged(Board.of(change(kept.stones, edit rng)) else continue)
-    if draft.turns >= least_turns { return Board.of(draft.stones) }
-    setback = kept.turns - draft.turns
-    if setback <= 0 or (draft.turns > 0 and setback <= 3 and rng.below(6) == 0) { kept = draft }
+    board = Board.of(changed(kept.stones, edit rng)) else continue
+    draft = drafts.judged(board, most_positions)
+    if draft.takes_at_least(least_turns) { return draft.board() }
+    if is_worth_keeping(draft, kept, edit rng) { kept = draft }
   }
 
   none
 }
 
-// A board that would make no town counts as taking no turns.
-fn judged(board: Board) -> Draft {
-  if survey.hardest_start(board, most_positions: most_positions) is some(draft)
-      and town.gives_pairs_work(draft.stones) {
-    return draft
-  }
-
-  Draft { stones: board.stones, turns: 0 }
+fn is_worth_keeping(draft: Draft, last: Draft, edit rng: Rng) -> Bool {
+  if draft.is_as_hard_as(last) { return true }
+  draft.is_as_hard_as(last, less_turns: most_setback) and rng.below(keep_setback_one_in) == 0
 }
 
-fn change(take stones: List<Stone>, edit rng: Rng) -> List<Stone> {
-  if rng.below(10) == 0 { return retied(stones, edit rng) }
-  index = rng.below(stones.size)
-  has_tunnel = not stones[index].tunnels.list().is_empty()
-  if has_tunnel and rng.chance(0.4) {
-    digger.move_tunnel(edit stones, index, edit rng)
-  } else {
-    // More scoops make a tunnel harder to cover, and fewer make a stone get in the way more.
-    count = rng.between(1, 2) + if has_tunnel { 1 } else { 0 }
-    stones[index].scoops = Sides.of(rng.sample(Side.all, count))
-  }
-
-  stones
+fn changed(take stones: List<Stone>, edit rng: Rng) -> List<Stone> {
+  if rng.below(retie_one_in) == 0 { return retied(stones, edit rng) }
+  drafts.changed(stones, scooping, edit rng)
 }
 
 // The stones with one rope, in place of any that they had.

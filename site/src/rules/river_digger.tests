@@ -1,4 +1,5 @@
 import ./samples { checksum_of }
+import ./survey
 import ./town { Town }
 
 // This is the first seed that gets the spare town.

@@ -1,12 +1,12 @@
-// Finds how hard a board can be. The digger asks this hundreds of times for one town, so here a
+// Finds how hard a board can be. A digger asks this hundreds of times for one town, so here a
 // position is a single number, with four bits for the scoops of each stone.
 import ./board { Board, Stone }
 import ./sides { Side, Sides }
 
 pub const most_stones = 8
 
-// A start, and how many turns it is from being sealed.
-pub data Draft { stones: List<Stone>, turns: Int }
+// A position to begin from, and how many turns it is from being sealed.
+pub data Start { stones: List<Stone>, turns: Int }
 
 data Reached { position: u32, turns: Int }
 
@@ -17,7 +17,7 @@ data Mover { needed: u32, along: u32, against: u32 = 0 }
 // Of the positions that the board can reach, one that's farthest from being sealed. It's none if
 // the board can't be sealed, or has too many positions, which makes a town loose and dull, and slow
 // to search as well.
-pub fn hardest_start(board: Board, most_positions: Int = 400) -> Draft? {
+pub fn hardest_start(board: Board, most_positions: Int) -> Start? {
   require board.stones.size <= most_stones
 
   movers = movers_on(board)
@@ -28,7 +28,7 @@ pub fn hardest_start(board: Board, most_positions: Int = 400) -> Draft? {
   farthest = try spread_from(sealed, movers, most_positions)?.last()
   var stones = board.stones
   for index, edit stone in stones { stone.scoops = unpack(farthest.position, index) }
-  Draft { stones, turns: farthest.turns }
+  Start { stones, turns: farthest.turns }
 }
 
 fn bit(stone: Int, side: Side) -> u32 { u32(side.bit) << (4 * stone) }

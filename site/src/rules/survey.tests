@@ -3,10 +3,10 @@ import ./sketch
 import ./solver
 
 fn expect_agreement(start: Board) {
-  draft = hardest_start(start) else panic("it has few positions")
-  hardest = Board.of(draft.stones) else panic("the survey's stones don't fit together")
-  expect solver.shortest_route(hardest)?.size == draft.turns
-  expect draft.turns >= (solver.shortest_route(start)?.size else 0) > 0
+  found = hardest_start(start, 400) else panic("it has few positions")
+  hardest = Board.of(found.stones) else panic("the survey's stones don't fit together")
+  expect solver.shortest_route(hardest)?.size == found.turns
+  expect found.turns >= (solver.shortest_route(start)?.size else 0) > 0
 }
 
 test "the survey agrees with the proved solver" { expect_agreement(places.named[each(0..9)].start) }
