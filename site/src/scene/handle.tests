@@ -1,7 +1,8 @@
-// These play the first town, in which B is free, and blocks A until its scoop faces west.
+// Clicks, taps and drags on the stones. Most of these play the first town, in which B is free, and
+// blocks A until its scoop faces west.
 import test_tabs { BrowserTab, css, open_tab, wait }
 import ../helpers {
-  angles, drag_round, lamps, link_to, make_turns, on_face, open_page, point, scoops, tally,
+  angles, drag_round, lamps, link_to, make_turns, message, on_face, open_page, point, scoops, tally,
   turn_count,
 }
 import ../rules/sides { Sides }
@@ -40,6 +41,17 @@ test "a click turns a stone the way of the arrow on that side" {
   click_at(tab, "Stone B", 90.0)
   click_at(tab, "Stone B", 90.0)
   expect scoops(tab, 1) == [:west] and turn_count(tab) == 3
+}
+
+test "the first town goes as README.md shows it" {
+  tab = open_tab("/")
+  click_at(tab, "Stone A", 90.0)
+  expect message(tab) == "Stone A won't turn. B has solid rock in its way."
+  click_at(tab, "Stone B", 90.0)
+  expect scoops(tab, 1) == [:west]
+  click_at(tab, "Stone A", 90.0)
+  expect message(tab) == "Sealed in 2 turns, the fewest there can be. Sleep well."
+  expect tab.count(css(".rooms.lit")) == 1
 }
 
 test "a dragged stone follows the pointer, and turns by whole notches when it's let go" {
